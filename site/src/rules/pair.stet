@@ -1,0 +1,86 @@
+// Where the two pupils stand, and the rule for taking a step.
+import ./grid { Direction, Square }
+import ./plan { Plan, stair_rise }
+import ./sight { can_see, has_line_of_sight }
+
+pub table Who | title: Str {
+  juno        | "Juno"
+  otis        | "Otis"
+}
+
+pub fn Who.friend(self) -> Who {
+  if self == :juno { :otis } else { :juno }
+}
+
+pub data Pair { juno: Square, otis: Square }
+
+pub fn Pair.square(self, who: Who) -> Square {
+  if who == :juno { @juno } else { @otis }
+}
+
+pub fn Pair.has(self, square: Square) -> Bool { @juno == square or @otis == square }
+
+pub fn Pair.stepped(self, who: Who, direction: Direction) -> Pair {
+  match who {
+    :juno => Pair { ..self, juno: @juno.next(direction) }
+    :otis => Pair { ..self, otis: @otis.next(direction) }
+  }
+}
+
+// Whether a pupil with their own eyes could walk this way: there's no barrier or furniture, and no
+// more than a stair to climb.
+pub fn has_way(plan: Plan, from: Square, direction: Direction) -> Bool {
+  to = from.next(direction)
+  plan.barrier(from, direction).is_passable
+    and plan.is_free(to)
+    and (plan.tile(to).floor - plan.tile(from).floor).abs() <= stair_rise
+}
+
+pub type Refusal = blocked | friend_in_way | out_of_sight
+
+// Why this step can't be taken, or none if it can.
+pub fn refusal(plan: Plan, pair: Pair, who: Who, direction: Direction) -> Refusal? {
+  claim (result is none) == is_allowed(plan, pair, who, direction)
+
+  (from, friend) = (pair.square(who), pair.square(who.friend()))
+  to = from.next(direction)
+  if not has_way(plan, from, direction) { return :blocked }
+  if to == friend { return :friend_in_way }
+  if not can_see(plan, friend, to) or not can_see(plan, friend, from) { return :out_of_sight }
+  none
+}
+
+// The pupils are next to each other, with nothing in between.
+pub fn are_side_by_side(plan: Plan, pair: Pair) -> Bool {
+  pair.juno.direction_to(pair.otis) is some(direction) and has_way(plan, pair.juno, direction)
+}
+
+// The brief's rule. A step goes to a vacant square next door, and is allowed exactly when the
+// friend has a clear line of sight to both of its squares.
+pub spec fn is_allowed(plan: Plan, pair: Pair, who: Who, direction: Direction) -> Bool {
+  (from, friend) = (pair.square(who), pair.square(who.friend()))
+  to = from.next(direction)
+  has_way(plan, from, direction)
+    and to != friend
+    and has_line_of_sight(plan, friend, from)
+    and has_line_of_sight(plan, friend, to)
+}
+
+// Each pupil has a square of their own inside the building, and they can see each other.
+pub spec fn is_safe(plan: Plan, pair: Pair) -> Bool {
+  pair.juno != pair.otis
+    and plan.has(pair.juno)
+    and plan.is_free(pair.juno)
+    and plan.has(pair.otis)
+    and plan.is_free(pair.otis)
+    and has_line_of_sight(plan, pair.juno, pair.otis)
+    and has_line_of_sight(plan, pair.otis, pair.juno)
+}
+
+// No step strands the pupils. They stay in sight of each other, and it can always be walked back.
+pub proof fn no_step_strands(plan: Plan, pair: Pair, who: Who, direction: Direction) {
+  require is_safe(plan, pair) and is_allowed(plan, pair, who, direction)
+  claim is_safe(plan, pair.stepped(who, direction))
+  claim is_allowed(plan, pair.stepped(who, direction), who, direction.opposite())
+  claim pair.stepped(who, direction).stepped(who, direction.opposite()) == pair
+}
