@@ -1,0 +1,67 @@
+import ./sketches { Feature, at, plan_with, sketch }
+
+fn fewest_turns(search: Search, pair: Pair) -> Int? {
+  search.visits.first_where(visit => visit.pair == pair)?.turns
+}
+
+// The plain way: keep trying every step from every position, until nothing gets any cheaper.
+fn turns_by_brute_force(plan: Plan, start: Pair) -> Map<Pair, Int> {
+  var costs = Map<(Pair, Who?), Int>(), has_changed = true
+  costs[(start, none)] = 0
+  while has_changed {
+    has_changed = false
+    for (pair, last_walker), turns in copy costs {
+      for who in Who.all {
+        for direction in Direction.all {
+          if refusal(plan, pair, who, direction) is not none { continue }
+          cost = if last_walker == who { turns } else { turns + 1 }
+          key = (pair.stepped(who, direction), some(who))
+          if cost < (costs.get(key) else cost + 1) {
+            costs[key] = cost
+            has_changed = true
+          }
+        }
+      }
+    }
+  }
+
+  var fewest = Map<Pair, Int>()
+  for (pair, _), turns in costs { fewest[pair] = min(turns, fewest.get(pair) else turns) }
+  fewest
+}
+
+test "the search finds every position, by the fewest turns" (features: List<Feature>) {
+  set_time_limit(120s)
+  plan = plan_with(features)
+  start = Pair { juno: at(1, 1), otis: at(2, 1) }
+  search = Search(plan, start)
+  expected = turns_by_brute_force(plan, start)
+  expect Set.of(search.visits.map(visit => visit.pair)).size == expected.size
+  for pair, turns in expected { expect fewest_turns(search, pair) == turns }
+}
+
+test "both pupils get through a swing door that has a window beside it" {
+  rooms = """
+    . . .
+    D w w
+    . . .
+    """
+  search = Search(sketch(rooms), Pair { juno: at(0, 0), otis: at(2, 0) })
+  expect fewest_turns(search, Pair { juno: at(2, 1), otis: at(0, 1) }) == 2
+}
+
+test "nobody gets through a swing door that has no window" {
+  rooms = """
+    . . .
+    D - -
+    . . .
+    """
+  search = Search(sketch(rooms), Pair { juno: at(0, 0), otis: at(2, 0) })
+  expect search.visits.all(visit => visit.pair.juno.y == 0 and visit.pair.otis.y == 0)
+}
+
+test "a route lists each position on the way" {
+  search = Search(sketch(". . . ."), Pair { juno: at(1, 0), otis: at(0, 0) })
+  index = search.visits.find_where(visit => visit.pair.juno == at(3, 0)) else panic("it's in sight")
+  expect search.route_to(index).map(pair => pair.juno.x) == [1, 2, 3]
+}
