@@ -64,7 +64,11 @@ pub fn is_open_floor(lot: Lot, square: Square) -> Bool {
     return patch(lot, 0, lot.room.width, 0, maze_front).has(square)
   }
 
-  lot.room.has(square) and not (has_store(kind) and store_squares(lot).has(square))
+  lot.room.has(square) and not is_store(lot, square)
+}
+
+pub fn is_store(lot: Lot, square: Square) -> Bool {
+  has_store(lot.room.kind) and patch(lot, 0, 2, last_row - 1, wing_depth).has(square)
 }
 
 fn patch(lot: Lot, left: Int, right: Int, front: Int, rear: Int) -> List<Square> {
@@ -116,8 +120,6 @@ fn carve(edit plan: Plan, square: Square, edit unvisited: Set<Square>, edit rng:
     }
   }
 }
-
-fn store_squares(lot: Lot) -> List<Square> { patch(lot, 0, 2, last_row - 1, wing_depth) }
 
 // A store has a swing door at the front, and its windows are round the side.
 fn build_store(edit plan: Plan, lot: Lot, edit rng: Rng) {

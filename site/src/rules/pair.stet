@@ -50,6 +50,12 @@ pub fn refusal(plan: Plan, pair: Pair, who: Who, direction: Direction) -> Refusa
   none
 }
 
+pub fn Pair.can_stand_in(self, plan: Plan) -> Bool {
+  claim result == is_safe(plan, self)
+
+  @juno != @otis and plan.is_free(@juno) and plan.is_free(@otis) and can_see(plan, @juno, @otis)
+}
+
 // The pupils are next to each other, with nothing in between.
 pub fn are_side_by_side(plan: Plan, pair: Pair) -> Bool {
   pair.juno.direction_to(pair.otis) is some(direction) and has_way(plan, pair.juno, direction)

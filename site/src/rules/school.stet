@@ -1,0 +1,56 @@
+// A school that's ready to play: a building, a place to start, and equipment to find.
+import ./grid { Square }
+import ./pair { Pair, is_safe }
+import ./plan { Plan }
+import ./room { Room }
+import ./search { Search, is_route }
+
+pub table Equipment | title: Str {
+  prism             | "Prism"
+  lens              | "Lens"
+  battery           | "Battery"
+  magnet            | "Magnet"
+  bulb              | "Flash bulb"
+}
+
+// The route is the evidence that the pupils can get to the square.
+pub data Cache { equipment: Equipment, square: Square, route: List<Pair> }
+
+pub type School {
+  pub readonly plan: Plan,
+  pub readonly rooms: List<Room>,
+  pub readonly start: Pair,
+  pub readonly caches: List<Cache>,
+}
+  claim is_safe(@plan, @start)
+  // Allowed steps lead from the start to every piece of equipment.
+  claim every cache in @caches { can_get(@plan, @start, cache) }
+
+spec fn can_get(plan: Plan, start: Pair, cache: Cache) -> Bool {
+  is_route(plan, cache.route)
+    and cache.route[0] == start
+    and cache.route[cache.route.size - 1].has(cache.square)
+}
+
+// Leaves each piece of equipment on one of the chosen squares. It's none if the pupils couldn't
+// start where the search did, or if the search never reached one of the squares.
+pub fn School.of(search: Search, rooms: [Room], places: [(Equipment, Square)]) -> School? {
+  claim if result is some(school) { school.caches.size == places.size }
+
+  start = search.visits[0].pair
+  if not start.can_stand_in(search.plan) { return none }
+
+  var caches = List<Cache>()
+  for i, (equipment, square) in places {
+    invariant caches.size == i and every cache in caches { can_get(search.plan, start, cache) }
+
+    index = try search.visits.find_where(visit => visit.pair.has(square))
+    caches.push(Cache { equipment, square, route: search.route_to(index) })
+  }
+
+  School { plan: search.plan, rooms, start, caches }
+}
+
+pub fn School.room_at(self, square: Square) -> Room? {
+  @rooms.first_where(room => room.has(square))
+}
