@@ -1,0 +1,135 @@
+// A game in progress: how the pupils stand, what they've found, and how they got there.
+import ./grid { Direction }
+import ./pair { Pair, Refusal, Who, is_allowed, is_safe, no_step_strands }
+import ./school { Cache, School }
+
+// `go` turns to a direction and steps that way, as one move.
+pub type Move = turn_left | turn_right | forward | back | go(Direction)
+
+// The way that a move takes a pupil, if it's a step.
+pub fn Move.heading(self, facing: Direction) -> Direction? {
+  match self {
+    :turn_left | :turn_right => none
+    :forward => facing
+    :back => facing.opposite()
+    :go(direction) => direction
+  }
+}
+
+fn Move.facing_after(self, facing: Direction) -> Direction {
+  match self {
+    :turn_left => facing.to_left()
+    :turn_right => facing.to_right()
+    :forward | :back => facing
+    :go(direction) => direction
+  }
+}
+
+// Everything that a move can change, and so everything that Undo puts back.
+pub data Scene {
+  pair: Pair,
+  juno_facing: Direction,
+  otis_facing: Direction,
+  missing: List<Cache>,
+  steps: Int = 0,
+  last_mover: Who = :juno,
+}
+
+pub fn Scene.facing(self, who: Who) -> Direction {
+  if who == :juno { @juno_facing } else { @otis_facing }
+}
+
+fn Scene.face(edit self, who: Who, facing: Direction) {
+  if who == :juno { @juno_facing = facing } else { @otis_facing = facing }
+}
+
+pub type Game {
+  pub readonly school: School,
+  pub readonly now: Scene,
+  pub readonly past: List<Scene>,
+}
+  // The pupils are never out of each other's sight, nor in the furniture, nor outside.
+  claim is_safe(@school.plan, @now.pair)
+  claim every scene in @past { is_safe(@school.plan, scene.pair) }
+
+// The pupils begin by facing each other.
+pub fn Game.new(take school: School) -> Game {
+  claim result.now.pair == result.school.start and result.now.missing == result.school.caches
+
+  start = copy school.start
+  facing = if start.otis.y < start.juno.y { Direction.north } else { Direction.south }
+  now = Scene {
+    pair: start,
+    juno_facing: facing,
+    otis_facing: facing.opposite(),
+    missing: school.caches,
+  }
+
+  Game { school, now, past: [] }
+}
+
+// Makes a move, or says why it can't be made.
+pub fn Game.play(edit self, who: Who, move: Move) -> Refusal? {
+  spec before = old @now
+  spec heading = move.heading(before.facing(who))
+  claim match heading {
+    some(direction) => (result is none) == is_allowed(@school.plan, before.pair, who, direction)
+    none => result is none
+  }
+
+  claim if result is not none { identical(self, old self) }
+  claim if result is none {
+    @past == old @past + [before]
+      and @now.pair
+        == (if heading is some(direction) {
+          before.pair.stepped(who, direction)
+        } else {
+          before.pair
+        })
+  }
+
+  claim identical(@school, old @school)
+
+  // Nobody is moved by their friend's keys, and equipment goes only to someone who stands on it.
+  claim @now.pair.square(who.friend()) == before.pair.square(who.friend())
+  claim @now.facing(who.friend()) == before.facing(who.friend())
+  claim every cache in before.missing { @now.missing.has(cache) or @now.pair.has(cache.square) }
+
+  var next = copy @now
+  if move.heading(next.facing(who)) is some(direction) {
+    if pair.refusal(@school.plan, next.pair, who, direction) is some(refusal) { return refusal }
+    proof no_step_strands(@school.plan, next.pair, who, direction)
+    next.pair = next.pair.stepped(who, direction)
+    next.missing = @now.missing.filter(cache => not next.pair.has(cache.square))
+    next.steps += 1
+  }
+
+  next.face(who, move.facing_after(next.facing(who)))
+  next.last_mover = who
+  @past.push(replace(edit @now, next))
+  none
+}
+
+// Takes back the last move, if there is one.
+pub fn Game.undo(edit self) {
+  claim if (old @past).is_empty() { identical(self, old self) } else { @past + [@now] == old @past }
+  claim identical(@school, old @school)
+
+  @now = @past.pop() else return
+}
+
+// The equipment works once it's all been found, and the pupils can both hold it.
+pub fn Game.is_won(self) -> Bool {
+  @now.missing.is_empty() and pair.are_side_by_side(@school.plan, @now.pair)
+}
+
+fn after_undoing(game: Game, who: Who, move: Move) -> Game {
+  var changed = copy game
+  if changed.play(who, move) is none { changed.undo() }
+  changed
+}
+
+// Undo restores both pupils exactly, along with all else, including what there is to undo next.
+pub proof fn undo_is_exact(game: Game, who: Who, move: Move) {
+  claim after_undoing(game, who, move) == game
+}
