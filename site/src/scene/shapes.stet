@@ -1,0 +1,61 @@
+// The flat faces that everything is built from. They're painted in order, each over the last.
+import ./color { Color }
+import ./space { Frame, Point }
+
+// A face shows only from the side that its normal points to. One that has words is just lettering.
+pub data Face { corners: List<Point>, normal: Point, color: Color, words: Text = "" }
+
+// Something that stands in a square. The props in a square are painted from the farthest anchor to
+// the nearest.
+pub data Prop { anchor: Point, faces: List<Face> }
+
+const sunlight = Point { x: 0.35, y: 0.6, z: 0.72 }
+
+pub fn Face.new(take corners: List<Point>, normal: Point, color: Color) -> Face {
+  Face { corners, normal, color: color.darker(0.16 * (0.72 - normal.dot(sunlight))) }
+}
+
+// An upright rectangle, which shows to someone who stands behind the frame and faces its way.
+pub fn panel(frame: Frame, left: F64, right: F64, bottom: F64, top: F64, color: Color) -> Face {
+  corners = [(left, top), (right, top), (right, bottom), (left, bottom)]
+  Face(corners.map(((across, up)) => frame.point(across, 0.0, up)), frame.ahead * -1.0, color)
+}
+
+pub fn lettering(
+  frame: Frame,
+  half_width: F64,
+  bottom: F64,
+  top: F64,
+  color: Color,
+  words: Str,
+) -> Face {
+  Face { ..panel(frame, -half_width, half_width, bottom, top, color), words }
+}
+
+// A level rectangle around the frame's origin, which shows from above.
+pub fn mat(frame: Frame, width: F64, depth: F64, color: Color) -> Face {
+  corners = [(-0.5, -0.5), (0.5, -0.5), (0.5, 0.5), (-0.5, 0.5)]
+  Face(corners.map(((x, y)) => frame.point(x * width, y * depth, 0.0)), Point { z: 1.0 }, color)
+}
+
+pub fn Face.seen_from_below(self) -> Face { Face { ..self, normal: Point { z: -1.0 } } }
+
+// A box that stands on the frame's origin.
+pub fn block(frame: Frame, width: F64, depth: F64, height: F64, color: Color) -> List<Face> {
+  var faces =
+    sides(frame, width, depth).map(((side, half)) => panel(side, -half, half, 0.0, height, color))
+  faces.push(mat(frame.moved(0.0, 0.0, height), width, depth, color))
+  faces
+}
+
+// A frame for each of a box's sides, and half of that side's width. They're its back, its left, its
+// front and its right.
+pub fn sides(frame: Frame, width: F64, depth: F64) -> List<(Frame, F64)> {
+  (ahead, right) = (frame.ahead, frame.right())
+  [
+    (Frame { origin: frame.point(0.0, -depth / 2.0, 0.0), ahead }, width / 2.0),
+    (Frame { origin: frame.point(-width / 2.0, 0.0, 0.0), ahead: right }, depth / 2.0),
+    (Frame { origin: frame.point(0.0, depth / 2.0, 0.0), ahead: ahead * -1.0 }, width / 2.0),
+    (Frame { origin: frame.point(width / 2.0, 0.0, 0.0), ahead: right * -1.0 }, depth / 2.0),
+  ]
+}
