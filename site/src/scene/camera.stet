@@ -70,3 +70,6 @@ pub fn Camera.may_show(self, center: Point, radius: F64) -> Bool {
   slope = @width / 2.0 / @focal_length
   relative.x.abs() - relative.z * slope < radius * slope.hypot(1.0)
 }
+
+// How far down the canvas the horizon is.
+pub fn Camera.horizon(self) -> F64 { @height / 2.0 + @focal_length * @ahead.z / @up.z }

@@ -1,0 +1,58 @@
+// Paints the faces of a model, as a camera sees them.
+import browser
+import ../scene/camera { Camera, Pixel }
+import ../scene/shapes { Face }
+
+pub const typeface = "ui-rounded, 'Trebuchet MS', system-ui, sans-serif"
+
+// Faces that share an edge leave a hairline between them, unless they're `sealed` with an outline.
+pub fn paint(pen: CanvasRenderingContext2D, camera: Camera, faces: [Face], sealed: Bool = false) {
+  for face in faces {
+    if face.normal.dot(camera.eye - face.corners[0]) <= 0.0 { continue }
+    outline = camera.outline(face.corners)
+    if outline.is_empty() { continue }
+
+    color = face.color.css()
+    pen.fill_style = color
+    if not face.words.is_empty() {
+      if face.corners.all(corner => camera.project(corner) is not none) {
+        write(pen, outline, face.words)
+      }
+
+      continue
+    }
+
+    trace_outline(pen, outline)
+    pen.fill()
+    if sealed and face.color.opacity == 1.0 {
+      pen.stroke_style = color
+      pen.stroke()
+    }
+  }
+}
+
+fn trace_outline(pen: CanvasRenderingContext2D, outline: [Pixel]) {
+  pen.begin_path()
+  for pixel in outline { pen.line_to(pixel.x, pixel.y) }
+  pen.close_path()
+}
+
+// A canvas can't put text in perspective, so it's slanted to fit between the middles of the sides.
+fn write(pen: CanvasRenderingContext2D, outline: [Pixel], words: Str) {
+  [a, b, c, d] = outline else return
+  (width, height) = (104.0, 20.0)
+  pen.save()
+  pen.transform(
+    (b.x + c.x - a.x - d.x) / 2.0 / width,
+    (b.y + c.y - a.y - d.y) / 2.0 / width,
+    (c.x + d.x - a.x - b.x) / 2.0 / height,
+    (c.y + d.y - a.y - b.y) / 2.0 / height,
+    (a.x + b.x + c.x + d.x) / 4.0,
+    (a.y + b.y + c.y + d.y) / 4.0,
+  )
+  pen.font = "bold 18px {typeface}"
+  pen.text_align = :center
+  pen.text_baseline = :middle
+  pen.fill_text(words, 0, 0, width)
+  pen.restore()
+}

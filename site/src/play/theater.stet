@@ -1,0 +1,19 @@
+// Keeps the actors moving until they've caught up with the game.
+import ../scene/stage { Stage }
+import ./session
+
+live goal = Stage.of(session.game.school.plan, session.game.now, session.leader)
+
+pub var stage: Stage = @goal
+
+task animate {
+  run while @stage != @goal
+
+  is_instant = Window.matches_media("(prefers-reduced-motion: reduce)")
+  var last_frame = await Window.next_frame()
+  loop {
+    now = await Window.next_frame()
+    if is_instant { @stage = @goal } else { @stage.approach(@goal, (now - last_frame) / 1000.0) }
+    last_frame = now
+  }
+}
