@@ -4,7 +4,7 @@ import ../rules/grid { Square }
 import ../rules/pair { Pair }
 import ../rules/plan { Plan }
 import ../rules/room { Room }
-import ../rules/school { Equipment, School }
+import ../rules/school { Equipment, Piece, School }
 import ../rules/search { Search }
 import ./doors { Door }
 import ./interiors
@@ -42,10 +42,10 @@ fn draft(scale: Scale, edit rng: Rng) -> School? {
   }
 }
 
-// Juno is in front of the machine, and Otis is across the lab from her.
+// Juno is by the machine, and Otis is across the lab from her.
 fn starting_pair(lots: [Lot]) -> Pair {
   lab = lots.first_where(lot => lot.room.kind == :lab) else panic("every school has a lab")
-  Pair { juno: lab.square(2, 4), otis: lab.square(2, 1) }
+  Pair { juno: lab.square(1, 4), otis: lab.square(1, 2) }
 }
 
 fn reach_of(search: Search) -> Reach {
@@ -73,12 +73,7 @@ fn sticking_door(plan: Plan, hung: [Door], is_open: [Bool]) -> Door? {
 
 // Each piece goes in a room of its own, on the square that the search came to last. Rooms with
 // balconies get one first, and then those that take the most turns.
-fn hiding_places(
-  scale: Scale,
-  rooms: [Room],
-  reach: Reach,
-  edit rng: Rng,
-) -> List<(Equipment, Square)> {
+fn hiding_places(scale: Scale, rooms: [Room], reach: Reach, edit rng: Rng) -> List<Piece> {
   found_in_order = reach.keys()
   var spots = List<(Bool, Int, Square)>()
   for room in rooms {
@@ -88,6 +83,6 @@ fn hiding_places(
   }
 
   spots.sort_by(((has_balcony, turns, _)) => (not has_balcony, -turns))
-  pieces = rng.sample(Equipment.all[..scale.pieces], scale.pieces)
-  List.filled_by(scale.pieces, i => (pieces[i], spots[i].2))
+  equipment = rng.sample(Equipment.all[..scale.pieces], scale.pieces)
+  List.filled_by(scale.pieces, i => Piece { equipment: equipment[i], square: spots[i].2 })
 }

@@ -13,13 +13,13 @@ test "every school can be finished, and has each piece in a room of its own" {
   set_time_limit(120s)
   scale = each(Scale.small, Scale.medium, Scale.large)
   school = design(scale, each(0..25))
-  expect Set.of(school.caches.map(cache => cache.equipment)).size == scale.pieces
+  expect Set.of(school.caches.map(cache => cache.piece.equipment)).size == scale.pieces
 
-  rooms = school.caches.filter_map(cache => school.room_at(cache.square)?.kind)
+  rooms = school.caches.filter_map(cache => school.room_at(cache.piece.square)?.kind)
   expect Set.of(rooms).size == scale.pieces and not rooms.has(:lab) and not rooms.has(:corridor)
   for cache in school.caches {
     route = cache.route
-    expect route[0] == school.start and route[route.size - 1].has(cache.square)
+    expect route[0] == school.start and route[route.size - 1].has(cache.piece.square)
     for i in 1..route.size { expect is_allowed_step(school.plan, route[i - 1], route[i]) }
   }
 

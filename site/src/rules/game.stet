@@ -1,7 +1,7 @@
 // A game in progress: how the pupils stand, what they've found, and how they got there.
 import ./grid { Direction }
 import ./pair { Pair, Refusal, Who, is_allowed, is_safe, no_step_strands }
-import ./school { Cache, School }
+import ./school { Piece, School }
 
 // `go` turns to a direction and steps that way, as one move.
 pub type Move = turn_left | turn_right | forward | back | go(Direction)
@@ -30,7 +30,7 @@ pub data Scene {
   pair: Pair,
   juno_facing: Direction,
   otis_facing: Direction,
-  missing: List<Cache>,
+  missing: List<Piece>,
   steps: Int = 0,
   last_mover: Who = :juno,
 }
@@ -54,7 +54,7 @@ pub type Game {
 
 // The pupils begin by facing each other.
 pub fn Game.new(take school: School) -> Game {
-  claim result.now.pair == result.school.start and result.now.missing == result.school.caches
+  claim result.now.pair == result.school.start and result.now.missing == result.school.pieces()
 
   start = copy school.start
   facing = if start.otis.y < start.juno.y { Direction.north } else { Direction.south }
@@ -62,7 +62,7 @@ pub fn Game.new(take school: School) -> Game {
     pair: start,
     juno_facing: facing,
     otis_facing: facing.opposite(),
-    missing: school.caches,
+    missing: school.pieces(),
   }
 
   Game { school, now, past: [] }
@@ -93,14 +93,14 @@ pub fn Game.play(edit self, who: Who, move: Move) -> Refusal? {
   // Nobody is moved by their friend's keys, and equipment goes only to someone who stands on it.
   claim @now.pair.square(who.friend()) == before.pair.square(who.friend())
   claim @now.facing(who.friend()) == before.facing(who.friend())
-  claim every cache in before.missing { @now.missing.has(cache) or @now.pair.has(cache.square) }
+  claim every piece in before.missing { @now.missing.has(piece) or @now.pair.has(piece.square) }
 
   var next = copy @now
   if move.heading(next.facing(who)) is some(direction) {
     if pair.refusal(@school.plan, next.pair, who, direction) is some(refusal) { return refusal }
     proof no_step_strands(@school.plan, next.pair, who, direction)
     next.pair = next.pair.stepped(who, direction)
-    next.missing = @now.missing.filter(cache => not next.pair.has(cache.square))
+    next.missing = @now.missing.filter(piece => not next.pair.has(piece.square))
     next.steps += 1
   }
 

@@ -11,7 +11,10 @@ fn small_game() -> Game {
     . . .
     """
   search = Search(sketch(rooms), Pair { juno: at(0, 0), otis: at(0, 1) })
-  Game(School.of(search, [], [(:prism, at(1, 2))]) else panic("the prism is in reach"))
+  Game(
+    School.of(search, [], [Piece { equipment: :prism, square: at(1, 2) }])
+      else panic("the prism is in reach")
+  )
 }
 
 fn play_all(edit game: Game, who: Who, moves: [Move]) {
@@ -46,7 +49,7 @@ test "undoing a find puts the equipment back" {
   play_all(edit game, :otis, [:back, :go(:east)])
   expect game.now.missing.is_empty()
   game.undo()
-  expect game.now.missing.map(cache => cache.equipment) == [:prism]
+  expect game.now.missing.map(piece => piece.equipment) == [:prism]
 }
 
 test "Undo goes back through every earlier game, and stops at the first" (

@@ -13,8 +13,10 @@ pub table Equipment | title: Str {
   bulb              | "Flash bulb"
 }
 
-// The route is the evidence that the pupils can get to the square.
-pub data Cache { equipment: Equipment, square: Square, route: List<Pair> }
+pub data Piece { equipment: Equipment, square: Square }
+
+// The route is the evidence that the pupils can get to the piece.
+pub data Cache { piece: Piece, route: List<Pair> }
 
 pub type School {
   pub readonly plan: Plan,
@@ -29,27 +31,30 @@ pub type School {
 spec fn can_get(plan: Plan, start: Pair, cache: Cache) -> Bool {
   is_route(plan, cache.route)
     and cache.route[0] == start
-    and cache.route[cache.route.size - 1].has(cache.square)
+    and cache.route[cache.route.size - 1].has(cache.piece.square)
 }
 
-// Leaves each piece of equipment on one of the chosen squares. It's none if the pupils couldn't
+// Leaves each piece of equipment on its square. It's none if the pupils couldn't
 // start where the search did, or if the search never reached one of the squares.
-pub fn School.of(search: Search, rooms: [Room], places: [(Equipment, Square)]) -> School? {
-  claim if result is some(school) { school.caches.size == places.size }
+pub fn School.of(search: Search, rooms: [Room], pieces: [Piece]) -> School? {
+  claim if result is some(school) { school.pieces() == pieces }
 
   start = search.visits[0].pair
   if not start.can_stand_in(search.plan) { return none }
 
   var caches = List<Cache>()
-  for i, (equipment, square) in places {
-    invariant caches.size == i and every cache in caches { can_get(search.plan, start, cache) }
+  for i, piece in pieces {
+    invariant caches.map(cache => cache.piece) == pieces[..i]
+    invariant every cache in caches { can_get(search.plan, start, cache) }
 
-    index = try search.visits.find_where(visit => visit.pair.has(square))
-    caches.push(Cache { equipment, square, route: search.route_to(index) })
+    index = try search.visits.find_where(visit => visit.pair.has(piece.square))
+    caches.push(Cache { piece, route: search.route_to(index) })
   }
 
   School { plan: search.plan, rooms, start, caches }
 }
+
+pub fn School.pieces(self) -> List<Piece> { @caches.map(cache => cache.piece) }
 
 pub fn School.room_at(self, square: Square) -> Room? {
   @rooms.first_where(room => room.has(square))

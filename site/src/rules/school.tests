@@ -1,11 +1,11 @@
 import ./sketches { at, sketch }
 
 fn school_with_prism_at(x: Int, start: Pair = Pair { juno: at(0, 0), otis: at(1, 0) }) -> School? {
-  School.of(Search(sketch(". . .w. ."), start), [], [(:prism, at(x, 0))])
+  School.of(Search(sketch(". . .w. ."), start), [], [Piece { equipment: :prism, square: at(x, 0) }])
 }
 
 test "equipment can be left where the pupils can get it" {
-  expect school_with_prism_at(2)?.caches.map(cache => cache.square) == [at(2, 0)]
+  expect school_with_prism_at(2)?.pieces().map(piece => piece.square) == [at(2, 0)]
 }
 
 test "equipment can't be left where it can only be seen" { expect school_with_prism_at(3) is none }

@@ -10,7 +10,7 @@ fn decor(floor: Int, wall: Int, dado: Int) -> Decor {
 }
 
 pub table decor_of(kind: Kind) -> Decor {
-  :lab       => decor(0xc3d6d4, 0xf0f7f2, 0x7fb8a4)
+  :lab       => decor(0xb4d4cf, 0xf4f6dc, 0x58ab94)
   :corridor  => decor(0xd9cdb8, 0xfcf1d8, 0x7c93b8)
   :library   => decor(0xb5767a, 0xf5e3c3, 0x8a5a44)
   :garden    => decor(0x9fcb76, 0xdb9678, 0xb06f5a)

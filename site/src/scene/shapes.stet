@@ -12,7 +12,7 @@ pub data Prop { anchor: Point, faces: List<Face> }
 const sunlight = Point { x: 0.35, y: 0.6, z: 0.72 }
 
 pub fn Face.new(take corners: List<Point>, normal: Point, color: Color) -> Face {
-  Face { corners, normal, color: color.darker(0.16 * (0.72 - normal.dot(sunlight))) }
+  Face { corners, normal, color: color.darker(0.11 * (0.72 - normal.dot(sunlight))) }
 }
 
 // An upright rectangle, which shows to someone who stands behind the frame and faces its way.
@@ -58,4 +58,8 @@ pub fn sides(frame: Frame, width: F64, depth: F64) -> List<(Frame, F64)> {
     (Frame { origin: frame.point(0.0, depth / 2.0, 0.0), ahead: ahead * -1.0 }, width / 2.0),
     (Frame { origin: frame.point(width / 2.0, 0.0, 0.0), ahead: right * -1.0 }, depth / 2.0),
   ]
+}
+
+pub fn far_to_near(props: [Prop], eye: Point) -> List<Prop> {
+  props.sorted_by(prop => -(prop.anchor - eye).ground_length())
 }
