@@ -18,7 +18,7 @@ body { background: var(--night) }
 
 .game {
   display: grid;
-  grid-template-rows: auto minmax(0, 1fr);
+  grid-template-rows: auto minmax(0, 1fr) minmax(0, 0.9fr);
   gap: 10px;
   height: 100dvh;
   padding: 10px 14px 14px;

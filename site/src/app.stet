@@ -1,4 +1,5 @@
 import ./play/controls
+import ./ui/map { MapView }
 import ./ui/pane { Pane }
 
 view Page() {
@@ -8,5 +9,6 @@ view Page() {
       <Pane who={:juno}/>
       <Pane who={:otis}/>
     </div>
+    <MapView/>
   </main>
 }

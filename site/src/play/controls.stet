@@ -1,6 +1,7 @@
-// The keys that move the pupils. A keyboard repeats only the last key that was pressed, so held
-// keys are repeated here, where two players can each hold one.
+// The keys and clicks that move the pupils. A keyboard repeats only the last key that was pressed,
+// so held keys are repeated here, where two players can each hold one.
 import ../rules/game { Move }
+import ../rules/grid { Direction, Square }
 import ../rules/pair { Who }
 import ./session
 
@@ -17,30 +18,70 @@ table binding(code: Str) -> (Who, Move)? {
   else         => none
 }
 
+const stride_time = 190ms
+
+// The key that each pupil's player is holding to walk, if any.
+var held = Map<Who, Move>()
+
 pub fn press(event: KeyEvent) {
   if event.ctrl or event.meta or event.alt { return }
   (who, move) = binding(event.code) else return
   event.prevent_default()
   if event.repeat { return }
-  if session.play(who, move) and move is :forward | :back { keep_walking(who, move) }
+
+  if move is :forward | :back { @held[who] = move }
+  if nudge(who, move) and @held.has(who) { keep_walking(who) }
 }
 
 pub fn release(event: KeyEvent) {
   (who, move) = binding(event.code) else return
-  if move is :forward | :back { keep_walking.stop_for(who) }
+  if @held.get(who) == move { @held.swap_remove(who) }
 }
 
-action keep_walking(who: Who, move: Move) {
+// Makes one move, in place of any walk that the pupil was on.
+pub fn nudge(who: Who, move: Move) -> ignorable Bool {
+  follow.stop_for(who)
+  keep_walking.stop_for(who)
+  session.play(who, move)
+}
+
+// A click on a pupil chooses them, and a click anywhere else sends the chosen one there.
+pub fn choose_square(square: Square) {
+  if Who.all.first_where(who => session.game.now.pair.square(who) == square) is some(who) {
+    session.choose_walker(who)
+  } else if session.range.has(square) {
+    @held.swap_remove(session.walker)
+    follow(session.walker, session.range.steps_to(square))
+  }
+}
+
+pub fn stop_walking() {
+  @held.clear()
+  follow.stop()
+}
+
+// The first wait is longer, so that a tap is never taken for two steps.
+action keep_walking(who: Who) {
   restart if running for who
 
-  await sleep(280ms)
-  while session.play(who, move) { await sleep(200ms) }
+  await sleep(stride_time + 110ms)
+  while @held.get(who) is some(move) and session.play(who, move) { await sleep(stride_time) }
+}
+
+// Each step is judged as it's taken, since the friend may have moved in the meantime.
+action follow(who: Who, steps: List<Direction>) {
+  restart if running for who
+
+  for direction in steps {
+    if not session.play(who, :go(direction)) { return }
+    await sleep(stride_time)
+  }
 }
 
 // A key that's let go in another window is never reported.
 task let_go {
   loop {
     await Window.wait_for(["blur"])
-    keep_walking.stop()
+    @held.clear()
   }
 }

@@ -1,4 +1,4 @@
-// The map that the pupils draw as they go. It has every square that either of them has seen.
+// The map that the pupils draw as they go. It has every indoor square that either of them has seen.
 import ./grid { Direction, Square }
 import ./pair { Pair }
 import ./plan { Plan }
@@ -34,6 +34,7 @@ pub fn Atlas.survey(edit self, plan: Plan, pair: Pair) {
 // No line of sight gets to the middle of a cupboard, so furniture is mapped from the floor beside
 // it.
 fn Atlas.note(edit self, plan: Plan, square: Square) {
+  if plan.tile(square).furniture == :lawn { return }
   @seen.add(square)
   if not plan.is_free(square) { return }
   for side in Direction.all {

@@ -1,0 +1,106 @@
+// Paints as much of the building as the pupils have mapped.
+import browser
+import ../rules/atlas { Atlas }
+import ../rules/grid { Direction, Square }
+import ../rules/plan { Barrier, Tile }
+import ../rules/room { Room }
+import ../rules/school { School }
+import ../scene/camera { Pixel }
+import ../scene/color { Color, ink, rgb, white }
+import ../scene/palette
+import ../scene/walls
+import ./faces { typeface }
+import ./marks
+import ./sheet { Sheet }
+
+// The `lit` squares are bright, and the rest are in shadow.
+pub fn paint_floors(
+  pen: CanvasRenderingContext2D,
+  sheet: Sheet,
+  school: School,
+  atlas: Atlas,
+  lit: Set<Square>,
+) {
+  for room in school.rooms {
+    for square in room.squares() {
+      if not atlas.has(square) {
+        fill_square(pen, sheet, square, 1.0, rgb(0xebe2cb))
+        continue
+      }
+
+      tile = school.plan.tile(square)
+      shadow = if lit.has(square) { 0.0 } else { 0.38 }
+      fill_square(pen, sheet, square, 1.0, floor_color(room, tile).darker(shadow))
+      if tile.furniture is not none {
+        fill_square(pen, sheet, square, 0.72, palette.dark_wood.darker(shadow))
+      }
+    }
+  }
+}
+
+// The higher a stair is, the paler.
+fn floor_color(room: Room, tile: Tile) -> Color {
+  if tile.floor > 0 { return palette.wood.lighter(F64(tile.floor) / 400.0) }
+  palette.decor_of(room.kind).floor.lighter(0.3)
+}
+
+fn fill_square(
+  pen: CanvasRenderingContext2D,
+  sheet: Sheet,
+  square: Square,
+  share: F64,
+  color: Color,
+) {
+  (middle, size) = (sheet.middle(square), sheet.size * share - 1.0)
+  pen.fill_style = color.css()
+  pen.fill_rect(middle.x - size / 2.0, middle.y - size / 2.0, size, size)
+}
+
+// How wide a barrier's line is, in squares, and its color. The map's key in ui/help.stet follows
+// this.
+table stroke_for(barrier: Barrier) -> (F64, Color)? {
+  :open or :doorway => none
+  :wall             => (0.2, ink)
+  :window           => (0.2, rgb(0x5cc4ff))
+  :swing_door       => (0.28, rgb(0xf0304f))
+  :railing          => (0.07, ink)
+  :partition        => (0.15, rgb(0x2f6b3f))
+}
+
+pub fn paint_barriers(pen: CanvasRenderingContext2D, sheet: Sheet, school: School, atlas: Atlas) {
+  pen.line_cap = :butt
+  for square in school.plan.squares() {
+    for side in [Direction.east, Direction.south] {
+      if not atlas.has(square) and not atlas.has(square.next(side)) { continue }
+      barrier = school.plan.barrier(square, side)
+      (width, color) = stroke_for(barrier) else continue
+      frame = walls.side_frame(square, 0, side)
+      reach = if barrier is :wall | :partition { walls.half + 10.0 } else { walls.half - 10.0 }
+      (from, to) =
+        (sheet.pixel(frame.point(-reach, 0.0, 0.0)), sheet.pixel(frame.point(reach, 0.0, 0.0)))
+      marks.line(pen, from, to, width * sheet.size, color)
+    }
+  }
+}
+
+// A name goes near its room's corridor side, where it doesn't cover a maze or a store.
+pub fn paint_names(pen: CanvasRenderingContext2D, sheet: Sheet, school: School, atlas: Atlas) {
+  pen.font = "bold {max(9.0, sheet.size * 0.56)}px {typeface}"
+  pen.text_align = :center
+  pen.text_baseline = :middle
+  pen.line_join = :round
+  pen.line_width = 3
+  pen.stroke_style = ink.faded(0.8).css()
+  pen.fill_style = white.css()
+  for room in school.rooms {
+    if room.kind == :corridor or not atlas.has_found(room) { continue }
+    is_north = 2 * room.top + room.depth < school.plan.height
+    at = Pixel {
+      x: sheet.left + (F64(room.left) + F64(room.width) / 2.0) * sheet.size,
+      y: sheet.top + F64(room.top + if is_north { room.depth - 1 } else { 1 }) * sheet.size,
+    }
+
+    pen.stroke_text(room.kind.title, at.x, at.y)
+    pen.fill_text(room.kind.title, at.x, at.y)
+  }
+}

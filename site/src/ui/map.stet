@@ -1,0 +1,47 @@
+// The map, on which a click chooses a pupil, or walks one to a square.
+import browser
+import ../paint/map as painter
+import ../paint/sheet { Sheet }
+import ../paint/surface { Surface }
+import ../play/controls
+import ../play/session
+import ../play/theater
+import ../rules/grid { Square }
+
+fn square_under(event: PointerEvent) -> Square {
+  Sheet(session.game.school.plan, event.width, event.height).square_at(event.x, event.y)
+}
+
+pub view MapView() {
+  var canvas: HTMLCanvasElement? = none
+  var resizes = 0
+  var pointed: Square? = none
+
+  live is_clickable =
+    @pointed is some(square) and (session.range.has(square) or session.game.now.pair.has(square))
+
+  task repaint {
+    restart on theater.stage, session.game.now, session.range, @pointed, @resizes
+
+    surface = Surface.of(@canvas else return) else return
+    painter.paint(surface, session.game, session.atlas, theater.stage, session.range, @pointed)
+  }
+
+  <div class="map">
+    <canvas
+      role="img"
+      aria-label="The pupils’ map"
+      class.clickable={@is_clickable}
+      on.mount={
+        @canvas = element
+        ResizeObserver(_ => @resizes += 1).observe(element)
+      }
+      on.pointermove={@pointed = if event.touch { none } else { square_under(event) }}
+      on.pointerleave={@pointed = none}
+      on.click={
+        @pointed = none
+        controls.choose_square(square_under(event))
+      }
+    ></canvas>
+  </div>
+}
