@@ -5,6 +5,7 @@
 :root {
   --night: #1b1830;
   --slate: #2a2645;
+  --gold: #ffd24a;
   --font-sans: ui-rounded, "Trebuchet MS", system-ui, sans-serif;
   --font-heading: var(--font-sans);
   --radius: 10px;
@@ -18,15 +19,54 @@ body { background: var(--night) }
 
 .game {
   display: grid;
-  grid-template-rows: auto minmax(0, 1fr) minmax(0, 0.9fr);
-  gap: 10px;
+  grid-template: auto minmax(0, 1.05fr) auto minmax(0, 1fr) / minmax(0, 1fr);
+  gap: 8px;
+  max-width: 2000px;
   height: 100dvh;
-  padding: 10px 14px 14px;
+  min-height: 560px;
+  margin: auto;
+  padding: 8px 12px 12px;
   background: var(--night);
 }
+
+.game > header {
+  display: flex;
+  flex-wrap: wrap;
+  align-items: center;
+  justify-content: space-between;
+  gap: 4px 12px;
+}
+
+h1 { margin: 0; font-size: 1.15rem }
+hgroup p { margin: 0; font-size: 0.78rem; line-height: 1.2 }
 
 .panes {
   display: grid;
   grid-template-columns: 1fr 1fr;
-  gap: 10px;
+  gap: 8px;
+}
+
+.desk {
+  display: grid;
+  grid-template: "juno map otis" minmax(0, 1fr) / minmax(200px, 1fr) minmax(0, 3fr) minmax(200px, 1fr);
+  gap: 8px;
+}
+
+.desk > .juno { grid-area: juno }
+.desk > .map { grid-area: map }
+.desk > .otis { grid-area: otis }
+
+.toasts { --toasts-inset: 72px 0 auto 0; margin-inline: auto }
+
+@media (width < 720px) {
+  .game {
+    grid-template-rows: auto minmax(0, 1fr) auto minmax(0, 2.2fr);
+    gap: 6px;
+    min-height: 660px;
+    padding: 6px;
+  }
+
+  h1 { font-size: 0.95rem }
+  .panes, .desk { gap: 6px }
+  .desk { grid-template: "map map" minmax(0, 1fr) "juno otis" auto / 1fr 1fr }
 }

@@ -9,7 +9,17 @@
 //  12 |# . . . # # . |           2|      1 to 4 stairs and balcony
 //  13 |. J . . . . . | *         3|      * equipment
 //  14 |# . # . . . . | 4 4 4 4 4 4|
-import test_tabs { BrowserTab, TestColor, css, wait }
+import test_tabs { BrowserTab, TestColor, css, open_tab, wait }
+
+pub fn open_game() -> BrowserTab {
+  tab = open_tab("/")
+  tab.set_frame_rate(4)
+  tab
+}
+
+pub fn status(tab: BrowserTab) -> Text { tab.texts(css(".status-bar [role=status]"))[0] }
+pub fn score(tab: BrowserTab) -> List<Text> { tab.texts(css(".score span")) }
+pub fn whereabouts(tab: BrowserTab) -> List<Text> { tab.texts(css(".whereabouts")) }
 
 // The map fits 18 by 14 squares in the middle of its canvas, with a margin of 8 pixels.
 fn place_on_map(tab: BrowserTab, x: F64, y: F64) -> (F64, F64) {

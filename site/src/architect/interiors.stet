@@ -2,7 +2,7 @@
 // puzzle.
 import random { Rng }
 import ../rules/grid { Direction, Square }
-import ../rules/plan { Furniture, Plan, high_ceiling, stair_rise }
+import ../rules/plan { Furniture, Plan, balcony_height, high_ceiling, stair_rise }
 import ../rules/room { Kind }
 import ./layout { Lot, wing_depth }
 
@@ -90,7 +90,7 @@ fn build_balcony(edit plan: Plan, lot: Lot) {
 
   for across in 0..lot.room.width {
     square = lot.square(across, last_row)
-    plan.edit_tile(square).floor = (wing_depth - maze_front) * stair_rise
+    plan.edit_tile(square).floor = balcony_height
     if across > 0 { plan.set_barrier(square, lot.backward.opposite(), :railing) }
   }
 }

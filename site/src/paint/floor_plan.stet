@@ -24,12 +24,12 @@ pub fn paint_floors(
   for room in school.rooms {
     for square in room.squares() {
       if not atlas.has(square) {
-        fill_square(pen, sheet, square, 1.0, rgb(0xebe2cb))
+        fill_square(pen, sheet, square, 1.0, rgb(0x47426e))
         continue
       }
 
       tile = school.plan.tile(square)
-      shadow = if lit.has(square) { 0.0 } else { 0.38 }
+      shadow = if lit.has(square) { 0.0 } else { 0.34 }
       fill_square(pen, sheet, square, 1.0, floor_color(room, tile).darker(shadow))
       if tile.furniture is not none {
         fill_square(pen, sheet, square, 0.72, palette.dark_wood.darker(shadow))
@@ -60,7 +60,7 @@ fn fill_square(
 // this.
 table stroke_for(barrier: Barrier) -> (F64, Color)? {
   :open or :doorway => none
-  :wall             => (0.2, ink)
+  :wall             => (0.2, rgb(0x0d0b1a))
   :window           => (0.2, rgb(0x5cc4ff))
   :swing_door       => (0.28, rgb(0xf0304f))
   :railing          => (0.07, ink)

@@ -4,6 +4,7 @@ import ../rules/game { Move }
 import ../rules/grid { Direction, Square }
 import ../rules/pair { Who }
 import ./session
+import ./words
 
 // Keys go by their places, so that Juno's make the same shape on any keyboard.
 table binding(code: Str) -> (Who, Move)? {
@@ -52,6 +53,8 @@ pub fn choose_square(square: Square) {
   } else if session.range.has(square) {
     @held.swap_remove(session.walker)
     follow(session.walker, session.range.steps_to(square))
+  } else {
+    session.refuse(square, words.out_of_range(session.walker))
   }
 }
 

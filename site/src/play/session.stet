@@ -1,10 +1,13 @@
 // The game that's being played, and what changes it.
+import widgets/toasts
 import ../architect/architect
 import ../rules/atlas { Atlas }
 import ../rules/game { Game, Move }
+import ../rules/grid { Square }
 import ../rules/pair { Who }
 import ../rules/range { Range }
 import ../scene/scenery { Cell }
+import ./words
 
 pub var game = Game(architect.design(:small, 1))
 pub var atlas = Atlas(@game.school.plan, @game.now.pair)
@@ -18,19 +21,39 @@ pub live range = Range(@game.school.plan, @game.now.pair, @walker)
 // has to watch the other.
 pub var leader: Who? = none
 
+// The square that a pupil has just been refused, until the next move.
+pub data Refused { square: Square, reason: Text }
+pub var refused: Refused? = none
+
 // Returns false if the move was refused.
 pub fn play(who: Who, move: Move) -> Bool {
-  @leader = if bustle.running_for(who.friend()) { none } else { who }
+  choose_walker(who)
+  if bustle.running_for(who.friend()) { @leader = none }
   bustle(who)
-  @walker = who
-  if @game.play(who, move) is not none { return false }
+
+  before = @game.now
+  if @game.play(who, move) is some(refusal) {
+    direction = move.heading(before.facing(who)) else panic("only a step is refused")
+    refuse(before.pair.square(who).next(direction), words.explain(@game, who, direction, refusal))
+    return false
+  }
+
   @atlas.survey(@game.school.plan, @game.now.pair)
+  for piece in before.missing {
+    if not @game.now.missing.has(piece) {
+      toasts.show(words.found(who, piece.equipment), kind: :success, duration: 3s)
+    }
+  }
+
   true
 }
+
+pub fn refuse(square: Square, reason: Str) { @refused = Refused { square, reason } }
 
 pub fn choose_walker(who: Who) {
   @walker = who
   @leader = who
+  @refused = none
 }
 
 // This runs for a moment after each of a pupil's moves.

@@ -3,6 +3,7 @@
 import ./grid { Direction, Square }
 
 pub const stair_rise = 60
+pub const balcony_height = 4 * stair_rise
 pub const low_ceiling = 300
 pub const high_ceiling = 560
 

@@ -2,7 +2,7 @@
   position: relative;
   min-height: 0;
   border-radius: 14px;
-  background: #f7f0dd;
+  background: #3a355c;
 }
 
 canvas {

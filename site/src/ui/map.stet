@@ -27,20 +27,24 @@ pub view MapView() {
     painter.paint(surface, session.game, session.atlas, theater.stage, session.range, @pointed)
   }
 
-  <div class="map">
+  // The keys can do all that a click here can, so the map needn't take the focus.
+  <div
+    class="map"
+    class.clickable={@is_clickable}
+    role="presentation"
+    on.pointermove={@pointed = if event.touch { none } else { square_under(event) }}
+    on.pointerleave={@pointed = none}
+    on.click={
+      @pointed = none
+      controls.choose_square(square_under(event))
+    }
+  >
     <canvas
       role="img"
       aria-label="The pupils’ map"
-      class.clickable={@is_clickable}
       on.mount={
         @canvas = element
         ResizeObserver(_ => @resizes += 1).observe(element)
-      }
-      on.pointermove={@pointed = if event.touch { none } else { square_under(event) }}
-      on.pointerleave={@pointed = none}
-      on.click={
-        @pointed = none
-        controls.choose_square(square_under(event))
       }
     ></canvas>
   </div>

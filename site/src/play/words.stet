@@ -1,0 +1,62 @@
+// What the page says to the players.
+import ../rules/game { Game }
+import ../rules/grid { Direction, Square }
+import ../rules/pair { Refusal, Who }
+import ../rules/plan { Plan }
+import ../rules/school { Equipment }
+
+// What to do next, for when there's nothing more pressing to say.
+pub fn advice(game: Game, walker: Who) -> Text {
+  if game.is_won() { return "Juno and Otis have their own eyes back." }
+  if game.now.missing.is_empty() { return "That’s everything! Stand side by side to swap back." }
+  if game.now.steps == 0 {
+    return "Their eyesight has been swapped! Find the equipment that will swap it back. "
+      + "A pupil can step only where their friend can see."
+  }
+
+  "{walker.friend().title} is watching. {walker.title} can walk to any dot."
+}
+
+pub fn explain(game: Game, who: Who, direction: Direction, refusal: Refusal) -> Text {
+  (name, friend) = (who.title, who.friend().title)
+  (plan, square) = (game.school.plan, game.now.pair.square(who))
+  match refusal {
+    :friend_in_way => "{friend} is in {name}’s way."
+    :blocked => "{name} can’t get past the {obstacle(plan, square, direction)}."
+    :out_of_sight if plan.barrier(square, direction) == :swing_door =>
+      "{friend} has to see both sides of that swing door. Is there a window to watch from?"
+    :out_of_sight =>
+      "{friend} can’t see that square, so {name} won’t step there. Move {friend} for a better view."
+  }
+}
+
+pub fn found(who: Who, equipment: Equipment) -> Text {
+  "{who.title} found the {equipment.title.lower_ascii()}!"
+}
+
+pub fn out_of_range(who: Who) -> Text {
+  "{who.title} can’t get there in sight of {who.friend().title}. Pick a dot, or click {who.friend().title} to change over."
+}
+
+fn obstacle(plan: Plan, square: Square, direction: Direction) -> Text {
+  barrier = plan.barrier(square, direction)
+  name = if barrier.is_passable {
+    plan.tile(square.next(direction)).furniture?.name else "drop"
+  } else {
+    barrier.name
+  }
+
+  name.replace("_", " ")
+}
+
+pub fn whereabouts(game: Game, who: Who) -> Text {
+  square = game.now.pair.square(who)
+  room = game.school.room_at(square)?.kind.title else "Outside"
+  level = match game.school.plan.tile(square).floor {
+    0 => ""
+    plan.balcony_height => " balcony"
+    else => " stairs"
+  }
+
+  "{room}{level}, facing {game.now.facing(who).name}"
+}

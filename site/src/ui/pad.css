@@ -1,0 +1,87 @@
+.pad {
+  display: grid;
+  align-content: center;
+  justify-items: center;
+  gap: 8px;
+  min-width: 0;
+  padding: 10px;
+  border: 2px solid transparent;
+  border-radius: 14px;
+  background: var(--slate);
+}
+
+.pad.walking { border-color: var(--pupil) }
+
+.name {
+  display: flex;
+  align-items: center;
+  gap: 10px;
+  width: auto;
+  color: var(--pupil);
+  font-size: 1.5rem;
+}
+
+.name small {
+  padding: 1px 10px;
+  border: 1px solid currentcolor;
+  border-radius: 999px;
+  font-size: 0.75rem;
+}
+
+.walking .name small {
+  border-color: var(--pupil);
+  background: var(--pupil);
+  color: var(--night);
+}
+
+.whereabouts {
+  margin: 0;
+  color: var(--muted-foreground);
+  font-size: 0.85rem;
+  text-align: center;
+}
+
+.keys {
+  display: grid;
+  grid-template: ". forward ." "left back right";
+  grid-auto-columns: 1fr;
+  gap: 5px;
+}
+
+.key {
+  display: grid;
+  place-content: center;
+  justify-items: center;
+  width: 58px;
+  height: 54px;
+  border-radius: 9px;
+  background: var(--pupil);
+  box-shadow: inset 0 -4px rgb(0 0 0 / 0.25);
+  color: var(--night);
+  font-weight: 700;
+  line-height: 1.2;
+  touch-action: manipulation;
+}
+
+.key:hover { filter: brightness(1.1) }
+.key:active { translate: 0 2px }
+.key small { color: inherit; font-size: 0.62rem; font-weight: 400 }
+.forward { grid-area: forward }
+.left { grid-area: left }
+.back { grid-area: back }
+.right { grid-area: right }
+
+/* With no keyboard, a letter would mean nothing. */
+.arrow { display: none }
+
+@media (pointer: coarse), (width < 720px) {
+  .cap, .key small { display: none }
+  .arrow { display: flex }
+}
+
+@media (width < 720px), (height < 620px) {
+  .pad { gap: 3px; padding: 5px }
+  .name { font-size: 1.05rem }
+  .whereabouts { font-size: 0.7rem }
+  .key { width: 48px; height: 42px }
+}

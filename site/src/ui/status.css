@@ -1,0 +1,35 @@
+.status-bar {
+  display: flex;
+  align-items: center;
+  justify-content: space-between;
+  gap: 16px;
+  min-height: 36px;
+  padding: 3px 14px;
+  border-radius: 10px;
+  background: var(--slate);
+  font-size: 0.92rem;
+  line-height: 1.25;
+  transition: background 0.2s;
+}
+
+.refused { background: #6b2439 }
+p { margin: 0 }
+
+.score {
+  display: flex;
+  gap: 14px;
+  color: var(--muted-foreground);
+  font-size: 0.8rem;
+  font-variant-numeric: tabular-nums;
+  white-space: nowrap;
+}
+
+/* Its height stays the same, so that the map never moves under a finger. */
+@media (width < 1150px) {
+  .status-bar { height: 46px; font-size: 0.85rem }
+}
+
+@media (width < 720px) {
+  .status-bar { height: 64px; gap: 8px; padding: 3px 10px; font-size: 0.75rem }
+  .score { flex-direction: column; gap: 0; font-size: 0.7rem; text-align: end }
+}

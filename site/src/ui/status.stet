@@ -1,0 +1,15 @@
+// The line under the views, which explains a refusal or says what to do next, and keeps the score.
+import ../play/session
+import ../play/words
+
+pub view Status() {
+  live rooms = session.game.school.rooms
+
+  <div class="status-bar" class.refused={session.refused is not none}>
+    <p role="status">{session.refused?.reason else words.advice(session.game, session.walker)}</p>
+    <p class="score">
+      <span>{session.game.now.steps.with_noun("step", "steps")}</span>
+      <span>"{session.atlas.percent_of(@rooms)}% mapped"</span>
+    </p>
+  </div>
+}
