@@ -1,16 +1,28 @@
+import widgets/shortcuts
 import widgets/toasts
+import widgets/tooltips
+import ./play/commands
 import ./play/controls
 import ./ui/checklist { Checklist }
 import ./ui/map { MapView }
 import ./ui/pad { Pad }
 import ./ui/pane { Pane }
 import ./ui/status { Status }
+import ./ui/toolbar { Toolbar }
 
 view Page() {
-  <main class="game dark" on.keydown={controls.press(event)} on.keyup={controls.release(event)}>
+  var listener = shortcuts.Listener()
+
+  fn hear(event: KeyEvent) {
+    if controls.press(event) { return }
+    if @listener.press(event, commands.all) is some(order) { commands.carry_out(order) }
+  }
+
+  <main class="game dark" on.keydown={hear(event)} on.keyup={controls.release(event)}>
     <header>
       <hgroup><h1>"Seen From Your Friend"</h1></hgroup>
       <Checklist/>
+      <Toolbar/>
     </header>
     <div class="panes">
       <Pane who={:juno}/>
@@ -23,5 +35,6 @@ view Page() {
       <Pad who={:otis}/>
     </div>
     <toasts.ToastList/>
+    <tooltips.Tooltips/>
   </main>
 }

@@ -3,37 +3,68 @@ import browser
 import ../rules/game { Game }
 import ../rules/grid { Direction, Square }
 import ../rules/pair { Who }
+import ../scene/camera { Camera }
 import ../scene/culling
 import ../scene/figure
+import ../scene/floor_marks
+import ../scene/palette { color_of }
 import ../scene/scenery { Cell }
-import ../scene/shapes
+import ../scene/shapes { Face }
 import ../scene/space { Frame, Point, square_size }
 import ../scene/stage { Stage }
 import ../scene/walls
 import ./faces
+import ./marks
 import ./outdoors
+import ./signs { Signs }
 import ./surface { Surface }
 
-pub fn paint(surface: Surface, game: Game, cells: [Cell], stage: Stage, eyes: Who) {
+pub fn paint(surface: Surface, game: Game, cells: [Cell], stage: Stage, eyes: Who, signs: Signs) {
   (pen, plan) = (surface.pen, game.school.plan)
   camera = stage.actor(eyes).camera(surface.width, surface.height)
   outdoors.paint(pen, camera)
   pen.line_width = 0.8
   pen.line_join = :round
 
-  friend = figure.model(eyes.friend(), stage.actor(eyes.friend()), camera.eye)
+  friend = figure.model(eyes.friend(), stage.actor(eyes.friend()), camera.eye, game.is_won())
   friend_square = nearest_square_under(friend.anchor, camera.eye)
   for square in culling.squares_to_paint(plan, camera.eye) {
-    if not camera.may_show(space.middle_of(square, 200), 3.0 * square_size) { continue }
+    middle = space.middle_of(square, plan.tile(square).floor)
+    if not camera.may_show(middle.raised(150.0), 3.0 * square_size) { continue }
+
     cell = cells[plan.index(square)]
     faces.paint(pen, camera, cell.shell, sealed: true)
+    faces.paint(pen, camera, signs_on(square, middle, signs))
     for door in cell.doors {
       faces.paint(pen, camera, walls.door_leaves(door, opening_of(door, stage)))
     }
 
-    props = if square == friend_square { cell.props + [copy friend] } else { cell.props }
-    for prop in shapes.far_to_near(props, camera.eye) { faces.paint(pen, camera, prop.faces) }
+    // Whatever stands in the middle of the square goes between its far props and its near ones.
+    props = shapes.far_to_near(cell.props, camera.eye)
+    distance = (middle - camera.eye).ground_length()
+    near = props.partition_point(prop => (prop.anchor - camera.eye).ground_length() >= distance)
+    for prop in props[..near] { faces.paint(pen, camera, prop.faces) }
+    paint_equipment(surface, camera, game, square, middle)
+    if square == friend_square { faces.paint(pen, camera, friend.faces) }
+    for prop in props[near..] { faces.paint(pen, camera, prop.faces) }
   }
+}
+
+fn signs_on(square: Square, middle: Point, signs: Signs) -> List<Face> {
+  if signs.refused == square { return floor_marks.cross(middle) }
+  if signs.hinted == square { return floor_marks.star(middle) }
+  if signs.range.has(square) {
+    [floor_marks.dot(middle, 11.0, color_of(signs.range.who))]
+  } else {
+    []
+  }
+}
+
+fn paint_equipment(surface: Surface, camera: Camera, game: Game, square: Square, middle: Point) {
+  piece = game.now.missing.first_where(piece => piece.square == square) else return
+  faces.paint(surface.pen, camera, [floor_marks.dot(middle, 40.0, palette.gold.faded(0.6))])
+  (center, scale) = camera.project(middle.raised(120.0)) else return
+  marks.equipment(surface.pen, center, 32.0 * scale, piece.equipment)
 }
 
 // A pupil who's between two squares is painted with the nearer, or its floor would cover their

@@ -62,7 +62,7 @@ table stroke_for(barrier: Barrier) -> (F64, Color)? {
   :open or :doorway => none
   :wall             => (0.2, rgb(0x0d0b1a))
   :window           => (0.2, rgb(0x5cc4ff))
-  :swing_door       => (0.28, rgb(0xf0304f))
+  :swing_door       => (0.28, palette.alarm)
   :railing          => (0.07, ink)
   :partition        => (0.15, rgb(0x2f6b3f))
 }

@@ -1,5 +1,6 @@
 // Paints the map: the floor plan, and on it the pupils and where they can go.
 import browser
+import math { pi }
 import ../rules/atlas { Atlas }
 import ../rules/game { Game }
 import ../rules/grid { Square }
@@ -7,6 +8,7 @@ import ../rules/pair { Who }
 import ../rules/range { Range }
 import ../rules/sight
 import ../scene/color { ink, white }
+import ../scene/floor_marks
 import ../scene/palette { color_of }
 import ../scene/space { Frame }
 import ../scene/stage { Actor, Stage }
@@ -14,6 +16,7 @@ import ./faces { typeface }
 import ./floor_plan
 import ./marks
 import ./sheet { Sheet }
+import ./signs { Signs }
 import ./surface { Surface }
 
 // The squares that the walker's friend can see are lit. If the pointer is on a square that the
@@ -23,10 +26,10 @@ pub fn paint(
   game: Game,
   atlas: Atlas,
   stage: Stage,
-  range: Range,
+  signs: Signs,
   pointed: Square?,
 ) {
-  (pen, school, who) = (surface.pen, game.school, range.who)
+  (pen, school, range, who) = (surface.pen, game.school, signs.range, signs.range.who)
   sheet = Sheet(school.plan, surface.width, surface.height)
   goal = if pointed is some(square) and range.has(square) { some(square) } else { none }
   lit = Set.of(sight.squares_in_sight(school.plan, goal else game.now.pair.square(who.friend())))
@@ -44,6 +47,7 @@ pub fn paint(
     }
   }
 
+  if signs.hinted is some(square) { paint_star(pen, sheet, square) }
   for piece in game.now.missing {
     if atlas.has(piece.square) {
       marks.equipment(pen, sheet.middle(piece.square), sheet.size * 0.52, piece.equipment)
@@ -53,6 +57,35 @@ pub fn paint(
   paint_sight_line(pen, sheet, stage)
   paint_pupil(pen, sheet, who.friend(), stage.actor(who.friend()), false)
   paint_pupil(pen, sheet, who, stage.actor(who), true)
+  if signs.refused is some(square) { paint_cross(pen, sheet, square) }
+}
+
+fn paint_star(pen: CanvasRenderingContext2D, sheet: Sheet, square: Square) {
+  pen.begin_path()
+  for corner in floor_marks.star_corners(space.middle_of(square, 0), 125.0) {
+    pen.line_to(sheet.pixel(corner).x, sheet.pixel(corner).y)
+  }
+
+  pen.close_path()
+  pen.fill_style = palette.gold.css()
+  pen.stroke_style = ink.css()
+  pen.line_width = 1.5
+  pen.fill()
+  pen.stroke()
+}
+
+fn paint_cross(pen: CanvasRenderingContext2D, sheet: Sheet, square: Square) {
+  pen.line_cap = :round
+  for angle in [pi / 4.0, -pi / 4.0] {
+    (middle, arm) = (space.middle_of(square, 0), space.toward(angle) * 50.0)
+    marks.line(
+      pen,
+      sheet.pixel(middle - arm),
+      sheet.pixel(middle + arm),
+      sheet.size * 0.18,
+      palette.alarm,
+    )
+  }
 }
 
 fn paint_trail(

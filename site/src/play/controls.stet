@@ -3,6 +3,7 @@
 import ../rules/game { Move }
 import ../rules/grid { Direction, Square }
 import ../rules/pair { Who }
+import ../rules/range { Range }
 import ./session
 import ./words
 
@@ -24,14 +25,16 @@ const stride_time = 190ms
 // The key that each pupil's player is holding to walk, if any.
 var held = Map<Who, Move>()
 
-pub fn press(event: KeyEvent) {
-  if event.ctrl or event.meta or event.alt { return }
-  (who, move) = binding(event.code) else return
+// Returns false if the key isn't one of the pupils'.
+pub fn press(event: KeyEvent) -> Bool {
+  if event.ctrl or event.meta or event.alt { return false }
+  (who, move) = binding(event.code) else return false
   event.prevent_default()
-  if event.repeat { return }
+  if event.repeat { return true }
 
   if move is :forward | :back { @held[who] = move }
   if nudge(who, move) and @held.has(who) { keep_walking(who) }
+  true
 }
 
 pub fn release(event: KeyEvent) {
@@ -51,11 +54,15 @@ pub fn choose_square(square: Square) {
   if Who.all.first_where(who => session.game.now.pair.square(who) == square) is some(who) {
     session.choose_walker(who)
   } else if session.range.has(square) {
-    @held.swap_remove(session.walker)
-    follow(session.walker, session.range.steps_to(square))
+    send(session.walker, square)
   } else {
     session.refuse(square, words.out_of_range(session.walker))
   }
+}
+
+pub fn send(who: Who, square: Square) {
+  @held.swap_remove(who)
+  follow(who, Range(session.game.school.plan, session.game.now.pair, who).steps_to(square))
 }
 
 pub fn stop_walking() {

@@ -4,6 +4,7 @@ import ../architect/architect
 import ../rules/atlas { Atlas }
 import ../rules/game { Game, Move }
 import ../rules/grid { Square }
+import ../rules/hint { Hint, hint_for }
 import ../rules/pair { Who }
 import ../rules/range { Range }
 import ../scene/scenery { Cell }
@@ -25,6 +26,8 @@ pub var leader: Who? = none
 pub data Refused { square: Square, reason: Text }
 pub var refused: Refused? = none
 
+pub var hint: Hint? = none
+
 // Returns false if the move was refused.
 pub fn play(who: Who, move: Move) -> Bool {
   choose_walker(who)
@@ -39,6 +42,7 @@ pub fn play(who: Who, move: Move) -> Bool {
   }
 
   @atlas.survey(@game.school.plan, @game.now.pair)
+  if @hint is some(given) and not given.holds_after(before.pair, @game.now.pair) { @hint = none }
   for piece in before.missing {
     if not @game.now.missing.has(piece) {
       toasts.show(words.found(who, piece.equipment), kind: :success, duration: 3s)
@@ -46,6 +50,18 @@ pub fn play(who: Who, move: Move) -> Bool {
   }
 
   true
+}
+
+// The map keeps what's been seen, since the players can't unsee it either.
+pub fn undo() {
+  choose_walker(@game.now.last_mover)
+  @game.undo()
+  @hint = none
+}
+
+pub fn ask_for_hint() {
+  @hint = hint_for(@game)
+  if @hint is some(given) { choose_walker(given.who) }
 }
 
 pub fn refuse(square: Square, reason: Str) { @refused = Refused { square, reason } }

@@ -1,13 +1,18 @@
 // What the page says to the players.
 import ../rules/game { Game }
 import ../rules/grid { Direction, Square }
+import ../rules/hint { Hint }
 import ../rules/pair { Refusal, Who }
 import ../rules/plan { Plan }
 import ../rules/school { Equipment }
 
 // What to do next, for when there's nothing more pressing to say.
-pub fn advice(game: Game, walker: Who) -> Text {
+pub fn advice(game: Game, walker: Who, hint: Hint?) -> Text {
   if game.is_won() { return "Juno and Otis have their own eyes back." }
+  if hint is some(given) {
+    return "Hint: walk {given.who.title} to the star, while {given.who.friend().title} stays put. Ask again to be walked there."
+  }
+
   if game.now.missing.is_empty() { return "That’s everything! Stand side by side to swap back." }
   if game.now.steps == 0 {
     return "Their eyesight has been swapped! Find the equipment that will swap it back. "

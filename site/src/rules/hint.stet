@@ -6,6 +6,11 @@ import ./search { Search }
 
 pub data Hint { who: Who, square: Square }
 
+// A hint holds until it's been followed, or the pupil who was to watch has moved.
+pub fn Hint.holds_after(self, before: Pair, after: Pair) -> Bool {
+  after.square(@who) != @square and after.square(@who.friend()) == before.square(@who.friend())
+}
+
 // The first turn of a shortest way to some equipment, or to each other once it's all been found.
 // Each hint that's followed leaves fewer turns to go, so hints never lead in a circle.
 pub fn hint_for(game: Game) -> Hint? {

@@ -1,8 +1,10 @@
-// A pupil, built from boxes. Each wears their own color, and has their friend's in their eyes.
+// A pupil, built from boxes. Each wears their own color, and has their friend's in their eyes until
+// they're cured.
 import ../rules/pair { Who }
 import ./color { Color, ink, rgb, white }
+import ./floor_marks
 import ./palette { color_of }
-import ./shapes { Face, Prop, block, mat, panel, sides }
+import ./shapes { Face, Prop, block, panel, sides }
 import ./space { Frame, Point }
 import ./stage { Actor }
 
@@ -21,12 +23,14 @@ table hair(who: Who) -> Color {
 }
 
 // The parts are put in order for someone who looks from `eye`.
-pub fn model(who: Who, actor: Actor, eye: Point) -> Prop {
+pub fn model(who: Who, actor: Actor, eye: Point, is_cured: Bool) -> Prop {
   body = Frame(actor.position, actor.body)
   neck = Frame(actor.position.raised(shoulder), actor.yaw)
-  layers = [legs(body, actor.stride()), trunk(who, body, actor.stride()), head(who, neck)]
+  iris = color_of(if is_cured { who } else { who.friend() })
+  layers = [legs(body, actor.stride()), trunk(who, body, actor.stride()), head(who, neck, iris)]
   faces = layers.flat_map(parts => shapes.far_to_near(parts, eye).flat_map(part => part.faces))
-  Prop { anchor: actor.position, faces: [mat(body, 58.0, 46.0, ink.faded(0.18))] + faces }
+  shadow = floor_marks.dot(actor.position, 30.0, ink.faded(0.18))
+  Prop { anchor: actor.position, faces: [shadow, floor_marks.pointer(body, color_of(who))] + faces }
 }
 
 fn part(frame: Frame, take faces: List<Face>) -> Prop { Prop { anchor: frame.origin, faces } }
@@ -64,14 +68,14 @@ fn trunk(who: Who, body: Frame, stride: F64) -> List<Prop> {
   arms + [part(waist, jumper), part(satchel, bag)]
 }
 
-fn head(who: Who, neck: Frame) -> List<Prop> {
+fn head(who: Who, neck: Frame, iris: Color) -> List<Prop> {
   half = head_size / 2.0
   var faces = block(neck, head_size, head_size, head_size, hair(who))
   [_, (left, _), (front, _), (right, _)] =
     sides(neck, head_size, head_size) else panic("a box has four sides")
   faces.push(panel(left, -half, 0.0, 0.0, 27.0, skin(who)))
   faces.push(panel(right, 0.0, half, 0.0, 27.0, skin(who)))
-  faces.append(features(who, front))
+  faces.append(features(who, front, iris))
 
   bunches = if who == :juno {
     [-1.0, 1.0].map(hand => neck.moved(hand * 29.0, -6.0, 22.0))
@@ -82,11 +86,11 @@ fn head(who: Who, neck: Frame) -> List<Prop> {
   bunches.map(bunch => part(bunch, block(bunch, 15.0, 18.0, 19.0, hair(who)))) + [part(neck, faces)]
 }
 
-fn features(who: Who, front: Frame) -> List<Face> {
+fn features(who: Who, front: Frame, iris: Color) -> List<Face> {
   half = head_size / 2.0
   eyes = [-10.0, 10.0].flat_map(x => [
     panel(front, x - 6.5, x + 6.5, 16.0, 29.0, white),
-    panel(front, x - 4.5, x + 4.5, 17.0, 27.0, color_of(who.friend())),
+    panel(front, x - 4.5, x + 4.5, 17.0, 27.0, iris),
     panel(front, x - 2.0, x + 2.0, 19.5, 24.5, ink),
   ])
 

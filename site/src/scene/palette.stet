@@ -34,6 +34,7 @@ pub const dark_wood = rgb(0x7a5140)
 pub const steel = rgb(0x5d6478)
 pub const glass = rgb(0x9fdcff)
 pub const door_red = rgb(0xd6455d)
+pub const alarm = rgb(0xf0304f)
 pub const leaf_green = rgb(0x4f9d55)
 pub const gold = rgb(0xffd24a)
 

@@ -20,11 +20,13 @@ pub view MapView() {
   live is_clickable =
     @pointed is some(square) and (session.range.has(square) or session.game.now.pair.has(square))
 
+  live signs = theater.signs_for(session.walker)
+
   task repaint {
-    restart on theater.stage, session.game.now, session.range, @pointed, @resizes
+    restart on theater.stage, session.game.now, @signs, @pointed, @resizes
 
     surface = Surface.of(@canvas else return) else return
-    painter.paint(surface, session.game, session.atlas, theater.stage, session.range, @pointed)
+    painter.paint(surface, session.game, session.atlas, theater.stage, @signs, @pointed)
   }
 
   // The keys can do all that a click here can, so the map needn't take the focus.

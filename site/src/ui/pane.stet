@@ -10,11 +10,16 @@ pub view Pane(who: Who) {
   var canvas: HTMLCanvasElement? = none
   var resizes = 0
 
+  live eyes = if session.game.is_won() { who } else { who.friend() }
+
+  // Eyes that are watching the friend show where the friend can walk.
+  live signs = theater.signs_for(if session.leader == @eyes { @eyes } else { @eyes.friend() })
+
   task repaint {
-    restart on theater.stage, session.game.now, @resizes
+    restart on theater.stage, session.game.now, @signs, @resizes
 
     surface = Surface.of(@canvas else return) else return
-    eyesight.paint(surface, session.game, session.cells, theater.stage, who.friend())
+    eyesight.paint(surface, session.game, session.cells, theater.stage, @eyes, @signs)
   }
 
   <figure class="pane {who.name}">
@@ -27,7 +32,7 @@ pub view Pane(who: Who) {
       }
     ></canvas>
     <figcaption>
-      <strong>"{who.title} sees"</strong>" through {who.friend().title}’s eyes"
+      <strong>"{who.title} sees"</strong>" through {@eyes.title}’s eyes"
     </figcaption>
   </figure>
 }

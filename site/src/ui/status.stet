@@ -6,7 +6,9 @@ pub view Status() {
   live rooms = session.game.school.rooms
 
   <div class="status-bar" class.refused={session.refused is not none}>
-    <p role="status">{session.refused?.reason else words.advice(session.game, session.walker)}</p>
+    <p role="status">
+      {session.refused?.reason else words.advice(session.game, session.walker, session.hint)}
+    </p>
     <p class="score">
       <span>{session.game.now.steps.with_noun("step", "steps")}</span>
       <span>"{session.atlas.percent_of(@rooms)}% mapped"</span>

@@ -1,0 +1,21 @@
+// A button for each command.
+import icons { Icon }
+import ../play/commands { Order }
+
+pub view Toolbar() {
+  <div class="toolbar">
+    for order in Order.all {
+      <button
+        class="ghost small"
+        aria-label={order.label}
+        data-tip={order.label}
+        data-tip-keys={order.keys.upper_ascii()}
+        disabled={not commands.is_possible(order)}
+        on.click={commands.carry_out(order)}
+      >
+        <Icon name={order.icon}/>
+        <span>{order.label}</span>
+      </button>
+    }
+  </div>
+}

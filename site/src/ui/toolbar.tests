@@ -1,0 +1,87 @@
+import test_tabs { BrowserTab, css, wait }
+import ../driving {
+  click_square, is_orange, map_color, open_game, score, status, walk_to, whereabouts,
+}
+
+with test_tabs
+
+// Walks Otis up to the gym's balcony, from where he can watch Juno in the maze.
+fn climb_to_balcony(tab: BrowserTab) {
+  walk_to(tab, 14, 10)
+  click_square(tab, 7, 11)
+  walk_to(tab, 17, 14)
+  click_square(tab, 14, 10)
+}
+
+test "a step out of the friend's sight is refused, by key or by click" {
+  tab = open_game()
+  walk_to(tab, 13, 10)
+  steps = score(tab)[0]
+  tab.press("a")
+  tab.press("w")
+  expect status(tab)
+    == "Otis can’t see that square, so Juno won’t step there. Move Otis for a better view."
+  walk_to(tab, 13, 13)
+  expect status(tab)
+    == "Juno can’t get there in sight of Otis. Pick a dot, or click Otis to change over."
+  expect score(tab)[0] == steps
+}
+
+test "Undo puts back a turn and a step, and then has nothing to do" {
+  tab = open_game()
+  expect tab.is_disabled("Undo")
+  tab.press("w")
+  tab.press("left")
+  tab.press("u")
+  expect whereabouts(tab) == ["Science lab, facing north", "Science lab, facing south"]
+  expect score(tab)[0] == "1 step"
+  tab.press("ctrl+z")
+  tab.press("u")
+  wait(2s)
+  expect score(tab)[0] == "0 steps"
+    and tab.is_disabled("Undo")
+    and is_orange(map_color(tab, 6.71, 13))
+}
+
+test "Undo stops a walk that's under way" {
+  tab = open_game()
+  click_square(tab, 12, 13)
+  wait(400ms)
+  expect score(tab)[0] == "3 steps"
+  tab.click("Undo")
+  wait(2s)
+  expect score(tab)[0] == "2 steps"
+}
+
+test "equipment is ticked off when it's found, and Undo puts it back" {
+  tab = open_game()
+  climb_to_balcony(tab)
+  expect whereabouts(tab)[1] == "Gym balcony, facing west"
+  expect tab.texts(css("header li")) == ["Prism Gym", "Battery Cloakroom", "Lens Music room"]
+  walk_to(tab, 13, 13)
+  expect tab.texts(css("header li")) == ["Prism Found", "Battery Cloakroom", "Lens Music room"]
+  expect tab.is_visible("Juno found the prism!")
+  tab.click("Undo")
+  expect tab.texts(css("header li"))[0] == "Prism Gym"
+}
+
+test "a hint marks a square with a star, until the watcher moves" {
+  tab = open_game()
+  climb_to_balcony(tab)
+  tab.click("Hint")
+  expect status(tab).starts_with("Hint: walk Juno to the star, while Otis stays put.")
+  tab.press("left")
+  expect status(tab).starts_with("Hint:")
+  tab.press("left")
+  tab.press("up")
+  expect status(tab) == "Juno is watching. Otis can walk to any dot."
+}
+
+test "asking twice for a hint walks the pupil there" {
+  tab = open_game()
+  climb_to_balcony(tab)
+  tab.press("h")
+  tab.press("h")
+  wait(5s)
+  expect tab.texts(css("header li"))[0] == "Prism Found" and not status(tab).starts_with("Hint:")
+}
