@@ -48,13 +48,13 @@ hgroup p { margin: 0; font-size: 0.78rem; line-height: 1.2 }
 
 .desk {
   display: grid;
-  grid-template: "juno map otis" minmax(0, 1fr) / minmax(200px, 1fr) minmax(0, 3fr) minmax(200px, 1fr);
+  grid-template: "juno map otis" minmax(0, 1fr) / minmax(210px, 1fr) minmax(0, 3.6fr) minmax(210px, 1fr);
   gap: 8px;
 }
 
-.desk > .juno { grid-area: juno }
-.desk > .map { grid-area: map }
-.desk > .otis { grid-area: otis }
+.desk > .pad.juno { grid-area: juno }
+.desk > .chart { grid-area: map }
+.desk > .pad.otis { grid-area: otis }
 
 .toasts { --toasts-inset: 72px 0 auto 0; margin-inline: auto }
 

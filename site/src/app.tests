@@ -10,9 +10,10 @@ test "each pupil has a view through the other's eyes" {
 
 test "each pupil sees their own jumper" {
   tab = open_tab("/")
-  pane = tab.bounding_box(css(".juno canvas"))
+  pane = tab.bounding_box(css(".pane.juno canvas"))
   (x, y) = (pane.width / 2.0 + 12.0, pane.height / 2.0 + 10.0)
-  (juno, otis) = (tab.color_at(css(".juno canvas"), x, y), tab.color_at(css(".otis canvas"), x, y))
+  (juno, otis) =
+    (tab.color_at(css(".pane.juno canvas"), x, y), tab.color_at(css(".pane.otis canvas"), x, y))
   expect juno.r > 200 and juno.b < 90
   expect otis.r < 70 and otis.b > 180
 }

@@ -3,7 +3,9 @@ import browser
 import ../rules/game { Game }
 import ../rules/grid { Direction, Square }
 import ../rules/pair { Who }
-import ../scene/camera { Camera }
+import ../rules/plan { stair_rise }
+import ../scene/camera { Camera, Pixel }
+import ../scene/color { ink }
 import ../scene/culling
 import ../scene/figure
 import ../scene/floor_marks
@@ -48,6 +50,27 @@ pub fn paint(surface: Surface, game: Game, cells: [Cell], stage: Stage, eyes: Wh
     if square == friend_square { faces.paint(pen, camera, friend.faces) }
     for prop in props[near..] { faces.paint(pen, camera, prop.faces) }
   }
+
+  // Between a balcony and a maze, little more than a head may show, so the rest is ghosted in.
+  if (stage.juno.position.z - stage.otis.position.z).abs() > F64(stair_rise) {
+    pen.global_alpha = 0.4
+    faces.paint(pen, camera, friend.faces)
+    pen.global_alpha = 1.0
+  }
+
+  paint_name_tag(pen, camera, eyes.friend(), friend.anchor)
+}
+
+fn paint_name_tag(pen: CanvasRenderingContext2D, camera: Camera, who: Who, feet: Point) {
+  (tip, _) = camera.project(feet.raised(156.0)) else return
+  pen.fill_style = color_of(who).css()
+  pen.begin_path()
+  pen.round_rect(tip.x - 21.0, tip.y - 24.0, 42, 18, 9)
+  pen.move_to(tip.x - 5.0, tip.y - 6.5)
+  pen.line_to(tip.x + 5.0, tip.y - 6.5)
+  pen.line_to(tip.x, tip.y)
+  pen.fill()
+  marks.label(pen, Pixel { x: tip.x, y: tip.y - 14.5 }, 11.0, ink, who.title)
 }
 
 fn signs_on(square: Square, middle: Point, signs: Signs) -> List<Face> {

@@ -3,8 +3,6 @@ import browser
 import ../scene/camera { Camera, Pixel }
 import ../scene/shapes { Face }
 
-pub const typeface = "ui-rounded, 'Trebuchet MS', system-ui, sans-serif"
-
 // Faces that share an edge leave a hairline between them, unless they're `sealed` with an outline.
 pub fn paint(pen: CanvasRenderingContext2D, camera: Camera, faces: [Face], sealed: Bool = false) {
   for face in faces {
@@ -14,9 +12,9 @@ pub fn paint(pen: CanvasRenderingContext2D, camera: Camera, faces: [Face], seale
 
     color = face.color.css()
     pen.fill_style = color
-    if not face.words.is_empty() {
+    if face.letter is some(letter) {
       if face.corners.all(corner => camera.project(corner) is not none) {
-        write(pen, outline, face.words)
+        write(pen, outline, letter)
       }
 
       continue
@@ -37,10 +35,10 @@ fn trace_outline(pen: CanvasRenderingContext2D, outline: [Pixel]) {
   pen.close_path()
 }
 
-// A canvas can't put text in perspective, so it's slanted to fit between the middles of the sides.
-fn write(pen: CanvasRenderingContext2D, outline: [Pixel], words: Str) {
+// The letter is slanted to fit between the middles of its outline's sides.
+fn write(pen: CanvasRenderingContext2D, outline: [Pixel], letter: Char) {
   [a, b, c, d] = outline else return
-  (width, height) = (104.0, 20.0)
+  (width, height) = (11.0, 20.0)
   pen.save()
   pen.transform(
     (b.x + c.x - a.x - d.x) / 2.0 / width,
@@ -50,9 +48,9 @@ fn write(pen: CanvasRenderingContext2D, outline: [Pixel], words: Str) {
     (a.x + b.x + c.x + d.x) / 4.0,
     (a.y + b.y + c.y + d.y) / 4.0,
   )
-  pen.font = "bold 18px {typeface}"
+  pen.font = "bold 18px ui-monospace, monospace"
   pen.text_align = :center
   pen.text_baseline = :middle
-  pen.fill_text(words, 0, 0, width)
+  pen.fill_text("{letter}", 0, 0)
   pen.restore()
 }

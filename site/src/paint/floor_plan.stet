@@ -9,7 +9,6 @@ import ../scene/camera { Pixel }
 import ../scene/color { Color, ink, rgb, white }
 import ../scene/palette
 import ../scene/walls
-import ./faces { typeface }
 import ./marks
 import ./sheet { Sheet }
 
@@ -40,7 +39,7 @@ pub fn paint_floors(
 
 // The higher a stair is, the paler.
 fn floor_color(room: Room, tile: Tile) -> Color {
-  if tile.floor > 0 { return palette.wood.lighter(F64(tile.floor) / 400.0) }
+  if tile.floor > 0 { return rgb(0x8f86e8).lighter(F64(tile.floor) / 340.0) }
   palette.decor_of(room.kind).floor.lighter(0.3)
 }
 
@@ -56,14 +55,14 @@ fn fill_square(
   pen.fill_rect(middle.x - size / 2.0, middle.y - size / 2.0, size, size)
 }
 
-// How wide a barrier's line is, in squares, and its color. The map's key in ui/help.stet follows
+// How wide a barrier's line is, in squares, and its color. The map's key in ui/map_key.css follows
 // this.
 table stroke_for(barrier: Barrier) -> (F64, Color)? {
   :open or :doorway => none
   :wall             => (0.2, rgb(0x0d0b1a))
   :window           => (0.2, rgb(0x5cc4ff))
   :swing_door       => (0.28, palette.alarm)
-  :railing          => (0.07, ink)
+  :railing          => (0.14, rgb(0x6a55b8))
   :partition        => (0.15, rgb(0x2f6b3f))
 }
 
@@ -85,13 +84,6 @@ pub fn paint_barriers(pen: CanvasRenderingContext2D, sheet: Sheet, school: Schoo
 
 // A name goes near its room's corridor side, where it doesn't cover a maze or a store.
 pub fn paint_names(pen: CanvasRenderingContext2D, sheet: Sheet, school: School, atlas: Atlas) {
-  pen.font = "bold {max(9.0, sheet.size * 0.56)}px {typeface}"
-  pen.text_align = :center
-  pen.text_baseline = :middle
-  pen.line_join = :round
-  pen.line_width = 3
-  pen.stroke_style = ink.faded(0.8).css()
-  pen.fill_style = white.css()
   for room in school.rooms {
     if room.kind == :corridor or not atlas.has_found(room) { continue }
     is_north = 2 * room.top + room.depth < school.plan.height
@@ -100,7 +92,6 @@ pub fn paint_names(pen: CanvasRenderingContext2D, sheet: Sheet, school: School, 
       y: sheet.top + F64(room.top + if is_north { room.depth - 1 } else { 1 }) * sheet.size,
     }
 
-    pen.stroke_text(room.kind.title, at.x, at.y)
-    pen.fill_text(room.kind.title, at.x, at.y)
+    marks.label(pen, at, max(9.0, sheet.size * 0.52), white, room.kind.title, halo: ink.faded(0.8))
   }
 }

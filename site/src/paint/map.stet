@@ -12,7 +12,6 @@ import ../scene/floor_marks
 import ../scene/palette { color_of }
 import ../scene/space { Frame }
 import ../scene/stage { Actor, Stage }
-import ./faces { typeface }
 import ./floor_plan
 import ./marks
 import ./sheet { Sheet }
@@ -146,7 +145,5 @@ fn paint_pupil(
   marks.disc(pen, center, sheet.size * 0.52, ink)
   marks.disc(pen, center, sheet.size * 0.47, rim)
   marks.disc(pen, center, sheet.size * 0.39, color_of(who))
-  pen.font = "bold {sheet.size * 0.52}px {typeface}"
-  pen.fill_style = ink.css()
-  pen.fill_text(who.title.first_bytes(1), center.x, center.y + sheet.size * 0.02)
+  marks.label(pen, center, sheet.size * 0.52, ink, who.title.first_bytes(1))
 }

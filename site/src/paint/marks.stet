@@ -23,6 +23,28 @@ pub fn line(pen: CanvasRenderingContext2D, from: Pixel, to: Pixel, width: F64, c
   pen.stroke()
 }
 
+pub fn label(
+  pen: CanvasRenderingContext2D,
+  center: Pixel,
+  size: F64,
+  color: Color,
+  words: Str,
+  halo: Color? = none,
+) {
+  pen.font = "bold {size}px ui-rounded, 'Trebuchet MS', system-ui, sans-serif"
+  pen.text_align = :center
+  pen.text_baseline = :middle
+  if halo is some(outline) {
+    pen.line_join = :round
+    pen.line_width = 3
+    pen.stroke_style = outline.css()
+    pen.stroke_text(words, center.x, center.y)
+  }
+
+  pen.fill_style = color.css()
+  pen.fill_text(words, center.x, center.y)
+}
+
 // A piece of equipment, in a glowing bubble.
 pub fn equipment(pen: CanvasRenderingContext2D, center: Pixel, radius: F64, piece: Equipment) {
   disc(pen, center, radius * 1.35, palette.gold.faded(0.35))

@@ -115,7 +115,7 @@ fn machine(frame: Frame, height: F64) -> List<Face> {
     [panel(side, -58.0, 58.0, 108.0, 162.0, ink), panel(side, -58.0, 58.0, 20.0, 60.0, steel)]
       + eyes
       + lamps
-      + [lettering(side, 58.0, 172.0, 198.0, palette.gold, "SWAP-O-MATIC")]
+      + lettering(side, 62.0, 172.0, 198.0, palette.gold, "SWAP-O-MATIC")
   })
 }
 

@@ -14,7 +14,7 @@ pub table decor_of(kind: Kind) -> Decor {
   :corridor  => decor(0xd9cdb8, 0xfcf1d8, 0x7c93b8)
   :library   => decor(0xb5767a, 0xf5e3c3, 0x8a5a44)
   :garden    => decor(0x9fcb76, 0xdb9678, 0xb06f5a)
-  :gym       => decor(0xe8bd80, 0xedf0f8, 0xd4695e)
+  :gym       => decor(0xe8bd80, 0xdfe9f7, 0xd4695e)
   :art       => decor(0xdccbdc, 0xfff6ee, 0xe98fae)
   :music     => decor(0xa79bcb, 0xefe6fb, 0x6f5fa8)
   :canteen   => decor(0xeadba8, 0xfff8df, 0xe9b949)

@@ -13,6 +13,8 @@ import ./shapes { Face, Prop, block, mat }
 import ./space { Frame, square_size }
 import ./walls
 
+const bunting_height = 520
+
 // The shell is the square's floor, ceiling and sides. The doors are the swing doors in those sides.
 pub data Cell { shell: List<Face> = [], doors: List<Frame> = [], props: List<Prop> = [] }
 
@@ -29,6 +31,10 @@ fn cell(school: School, square: Square) -> Cell {
     frame = walls.side_frame(square, tile.floor, side)
     variety = variety_of(square, Int(side))
     cell.shell.append(walls.side_faces(school, square, side, palette.decor_of(room.kind)))
+    if room.kind.has_balcony() and not room.has(square.next(side)) {
+      cell.shell.append(displays.bunting(walls.side_frame(square, bunting_height, side), variety))
+    }
+
     match school.plan.barrier(square, side) {
       :wall => cell.shell.append(displays.on_wall(room.kind, frame, variety))
       :swing_door => cell.doors.push(frame)

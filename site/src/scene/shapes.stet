@@ -2,8 +2,8 @@
 import ./color { Color }
 import ./space { Frame, Point }
 
-// A face shows only from the side that its normal points to. One that has words is just lettering.
-pub data Face { corners: List<Point>, normal: Point, color: Color, words: Text = "" }
+// A face shows only from the side that its normal points to. One with a letter is just that letter.
+pub data Face { corners: List<Point>, normal: Point, color: Color, letter: Char? = none }
 
 // Something that stands in a square. The props in a square are painted from the farthest anchor to
 // the nearest.
@@ -21,6 +21,7 @@ pub fn panel(frame: Frame, left: F64, right: F64, bottom: F64, top: F64, color: 
   Face(corners.map(((across, up)) => frame.point(across, 0.0, up)), frame.ahead * -1.0, color)
 }
 
+// A canvas can't put text in perspective, so each letter has a face of its own.
 pub fn lettering(
   frame: Frame,
   half_width: F64,
@@ -28,8 +29,16 @@ pub fn lettering(
   top: F64,
   color: Color,
   words: Str,
-) -> Face {
-  Face { ..panel(frame, -half_width, half_width, bottom, top, color), words }
+) -> List<Face> {
+  count = F64(words.char_count())
+  pitch = min(0.55 * (top - bottom), 2.0 * half_width / count)
+  var faces = List<Face>(), left = -pitch * count / 2.0
+  for letter in words.chars {
+    faces.push(Face { ..panel(frame, left, left + pitch, bottom, top, color), letter })
+    left += pitch
+  }
+
+  faces
 }
 
 // A level rectangle around the frame's origin, which shows from above.

@@ -8,8 +8,13 @@ import ../rules/sight { eye_height }
 import ./camera { Camera }
 import ./space { Point, square_size, turn_between }
 
-// The body faces one way, and the head, which carries the camera, may be turned another.
-pub data Actor { position: Point, body: F64, yaw: F64, pitch: F64, zoom: F64 }
+// The body faces one way, and the head, which carries the camera, may be turned another. The
+// camera leans ahead of the square's middle, or back from it if `lean` is negative.
+pub data Actor { position: Point, body: F64, yaw: F64, pitch: F64, zoom: F64, lean: F64 }
+
+// From the back of a square, a wall doesn't fill the view, and a friend next door fits in it.
+const lean_back = -55.0
+const lean_over_railing = 45.0
 
 pub data Stage { juno: Actor, otis: Actor }
 
@@ -30,16 +35,19 @@ fn pose(plan: Plan, scene: Scene, who: Who, is_leading: Bool) -> Actor {
   position = feet(plan, scene, who)
   body = space.angle_of(scene.facing(who))
   if is_leading {
-    return Actor { position, body, yaw: body, pitch: -0.12, zoom: 1.0 }
+    return Actor { position, body, yaw: body, pitch: -0.14, zoom: 1.0, lean: lean_back }
   }
 
-  to_chest = feet(plan, scene, who.friend()).raised(-35.0) - position
+  gap = feet(plan, scene, who.friend()) - position
+  lean = if gap.z < -F64(eye_height) { lean_over_railing } else { lean_back }
+  to_chest = gap.z - 35.0
   Actor {
     position,
     body,
-    yaw: to_chest.angle(),
-    pitch: to_chest.z.atan2(to_chest.ground_length()),
-    zoom: (to_chest.length() / (5.0 * square_size)).clamp(1.0, 2.2),
+    yaw: gap.angle(),
+    pitch: to_chest.atan2(gap.ground_length() - lean),
+    zoom: (gap.length() / (4.0 * square_size)).clamp(1.0, 2.2),
+    lean,
   }
 }
 
@@ -62,6 +70,11 @@ fn Actor.approach(edit self, goal: Actor, seconds: F64) {
   @yaw = ease(@yaw, goal.yaw, turn_between(@yaw, goal.yaw), gentle)
   @pitch = ease(@pitch, goal.pitch, goal.pitch - @pitch, gentle)
   @zoom = ease(@zoom, goal.zoom, goal.zoom - @zoom, gentle)
+  @lean = if (goal.lean - @lean).abs() < 0.5 {
+    goal.lean
+  } else {
+    @lean + (goal.lean - @lean) * gentle
+  }
 }
 
 fn ease(value: F64, goal: F64, gap: F64, share: F64) -> F64 {
@@ -72,5 +85,6 @@ fn ease(value: F64, goal: F64, gap: F64, share: F64) -> F64 {
 pub fn Actor.stride(self) -> F64 { ((@position.x + @position.y) / square_size * pi).sin() }
 
 pub fn Actor.camera(self, width: F64, height: F64) -> Camera {
-  Camera(@position.raised(F64(eye_height)), @yaw, @pitch, @zoom, width, height)
+  eye = @position.raised(F64(eye_height)) + space.toward(@yaw) * @lean
+  Camera(eye, @yaw, @pitch, @zoom, width, height)
 }

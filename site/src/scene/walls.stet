@@ -5,7 +5,7 @@ import ../rules/school { School }
 import ./color { ink, white }
 import ./palette { Decor }
 import ./shapes { Face, lettering, panel }
-import ./space { Frame, square_size }
+import ./space { Frame, Point, square_size }
 
 pub const half = square_size / 2.0
 
@@ -49,13 +49,13 @@ fn dado(frame: Frame, decor: Decor) -> List<Face> {
 
 fn window(frame: Frame, decor: Decor) -> List<Face> {
   sill = F64(Barrier.window.sill)
-  gleam = [
+  gleam: List<Point> = [
     frame.point(-55.0, 0.0, 170.0), frame.point(-15.0, 0.0, 218.0), frame.point(-33.0, 0.0, 218.0),
     frame.point(-55.0, 0.0, 192.0),
   ]
   dado(frame, decor) + [
     panel(frame, -half, half, sill, lintel, palette.glass.faded(0.2)),
-    Face { corners: gleam.map(it => it), normal: frame.ahead * -1.0, color: white.faded(0.45) },
+    Face { corners: gleam, normal: frame.ahead * -1.0, color: white.faded(0.45) },
     panel(frame, -half, -half + 3.0, sill, lintel, white),
     panel(frame, half - 3.0, half, sill, lintel, white),
     panel(frame, -half, half, sill, sill + trim, white),
@@ -70,8 +70,7 @@ fn door_frame(frame: Frame, name: Str) -> List<Face> {
     panel(frame, half - trim, half, 0.0, lintel, palette.dark_wood),
     panel(frame, -half, half, lintel - trim, lintel + 2.0, palette.dark_wood),
     panel(frame, -58.0, 58.0, lintel + 8.0, lintel + 36.0, ink),
-    lettering(frame, 52.0, lintel + 12.0, lintel + 32.0, white, name),
-  ]
+  ] + lettering(frame, 54.0, lintel + 12.0, lintel + 32.0, white, name)
 }
 
 // A swing door's two leaves, which are shut when `opening` is 0, and folded away when it's 1.
@@ -94,13 +93,12 @@ fn riser(frame: Frame, rise: F64, decor: Decor) -> List<Face> {
   if rise == 0.0 { return [] }
   [
     panel(frame, -half, half, 0.0, rise, decor.dado),
+    panel(frame, 14.0 - half, half - 14.0, 14.0, rise - 22.0, decor.dado.lighter(0.18)),
     panel(frame, -half, half, rise - 8.0, rise, palette.dark_wood),
   ]
 }
 
 fn railing(frame: Frame) -> List<Face> {
-  bars = [-60.0, -30.0, 0.0, 30.0, 60.0].map(
-    x => panel(frame, x - 1.0, x + 1.0, 0.0, 70.0, palette.steel)
-  )
-  bars + [panel(frame, -half, half, 68.0, 73.0, palette.dark_wood)]
+  bars = [-50.0, 0.0, 50.0].map(x => panel(frame, x - 1.0, x + 1.0, 0.0, 70.0, palette.steel))
+  bars + [panel(frame, -half, half, 68.0, 72.0, palette.dark_wood)]
 }

@@ -1,8 +1,16 @@
-.map {
-  position: relative;
+.chart {
+  display: flex;
   min-height: 0;
   border-radius: 14px;
   background: #3a355c;
+}
+
+.map { position: relative; flex: 1 }
+
+aside { display: grid; width: 128px; padding-inline: 4px 8px }
+
+@media (width < 1150px) {
+  aside { display: none }
 }
 
 canvas {

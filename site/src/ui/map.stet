@@ -7,6 +7,7 @@ import ../play/controls
 import ../play/session
 import ../play/theater
 import ../rules/grid { Square }
+import ./map_key { MapKey }
 
 fn square_under(event: PointerEvent) -> Square {
   Sheet(session.game.school.plan, event.width, event.height).square_at(event.x, event.y)
@@ -29,25 +30,28 @@ pub view MapView() {
     painter.paint(surface, session.game, session.atlas, theater.stage, @signs, @pointed)
   }
 
-  // The keys can do all that a click here can, so the map needn't take the focus.
-  <div
-    class="map"
-    class.clickable={@is_clickable}
-    role="presentation"
-    on.pointermove={@pointed = if event.touch { none } else { square_under(event) }}
-    on.pointerleave={@pointed = none}
-    on.click={
-      @pointed = none
-      controls.choose_square(square_under(event))
-    }
-  >
-    <canvas
-      role="img"
-      aria-label="The pupils’ map"
-      on.mount={
-        @canvas = element
-        ResizeObserver(_ => @resizes += 1).observe(element)
+  <div class="chart {session.walker.name}">
+    // The keys can do all that a click here can, so the map needn't take the focus.
+    <div
+      class="map"
+      class.clickable={@is_clickable}
+      role="presentation"
+      on.pointermove={@pointed = if event.touch { none } else { square_under(event) }}
+      on.pointerleave={@pointed = none}
+      on.click={
+        @pointed = none
+        controls.choose_square(square_under(event))
       }
-    ></canvas>
+    >
+      <canvas
+        role="img"
+        aria-label="The pupils’ map"
+        on.mount={
+          @canvas = element
+          ResizeObserver(_ => @resizes += 1).observe(element)
+        }
+      ></canvas>
+    </div>
+    <aside><MapKey/></aside>
   </div>
 }
