@@ -11,9 +11,11 @@
 //  14 |# . # . . . . | 4 4 4 4 4 4|
 import test_tabs { BrowserTab, TestColor, css, open_tab, wait }
 
+// Few frames, and no easing, keep a long walk quick to test.
 pub fn open_game() -> BrowserTab {
   tab = open_tab("/")
   tab.set_frame_rate(4)
+  tab.set_reduced_motion(true)
   tab
 }
 

@@ -8,10 +8,9 @@ pub fn paint(pen: CanvasRenderingContext2D, camera: Camera, faces: [Face], seale
   for face in faces {
     if face.normal.dot(camera.eye - face.corners[0]) <= 0.0 { continue }
     outline = camera.outline(face.corners)
-    if outline.is_empty() { continue }
+    if camera.misses(outline) { continue }
 
-    color = face.color.css()
-    pen.fill_style = color
+    pen.fill_style = face.style
     if face.letter is some(letter) {
       if face.corners.all(corner => camera.project(corner) is not none) {
         write(pen, outline, letter)
@@ -22,8 +21,8 @@ pub fn paint(pen: CanvasRenderingContext2D, camera: Camera, faces: [Face], seale
 
     trace_outline(pen, outline)
     pen.fill()
-    if sealed and face.color.opacity == 1.0 {
-      pen.stroke_style = color
+    if sealed and face.is_opaque {
+      pen.stroke_style = face.style
       pen.stroke()
     }
   }

@@ -64,6 +64,14 @@ pub fn Camera.outline(self, corners: [Point]) -> List<Pixel> {
   outline
 }
 
+// Whether an outline is all beyond one edge of the canvas.
+pub fn Camera.misses(self, outline: [Pixel]) -> Bool {
+  outline.all(pixel => pixel.x < 0.0)
+    or outline.all(pixel => pixel.x > @width)
+    or outline.all(pixel => pixel.y < 0.0)
+    or outline.all(pixel => pixel.y > @height)
+}
+
 // Whether any of a ball could be within the left and right edges of the view.
 pub fn Camera.may_show(self, center: Point, radius: F64) -> Bool {
   relative = @relative(center)

@@ -23,6 +23,9 @@ pub fn Color.darker(self, share: F64) -> Color { @mixed(ink, share) }
 pub fn Color.lighter(self, share: F64) -> Color { @mixed(white, share) }
 pub fn Color.faded(self, opacity: F64) -> Color { Color { ..self, opacity } }
 
+// A canvas reads this form faster than `rgb(…)`.
 pub fn Color.css(self) -> Text {
-  "rgba({@red.round()},{@green.round()},{@blue.round()},{@opacity})"
+  "#{byte(@red)}{byte(@green)}{byte(@blue)}{byte(@opacity * 255.0)}"
 }
+
+fn byte(value: F64) -> Text { value.round().to_int_clamped(0, 255).hex(2) }

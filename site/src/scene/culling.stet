@@ -5,8 +5,8 @@ import ../rules/grid { Direction, Square }
 import ../rules/plan { Plan }
 import ./space { Point, square_size }
 
-// With this many, a square that they all miss is at most a pixel or two wide.
-const rays = 1800
+// With this many, a square that they all miss is only a sliver.
+const rays = 1200
 
 // The squares that aren't behind a wall. On a grid, a square can hide only those that take more
 // steps to get to, so those come first.

@@ -5,9 +5,7 @@ import ./palette
 import ./shapes { Face, mat }
 import ./space { Frame, Point }
 
-fn flat(take corners: List<Point>, color: Color) -> Face {
-  Face { corners, normal: Point { z: 1.0 }, color }
-}
+fn flat(take corners: List<Point>, color: Color) -> Face { Face(corners, Point { z: 1.0 }, color) }
 
 pub fn dot(middle: Point, radius: F64, color: Color) -> Face {
   flat(List.filled_by(12, i => middle + space.toward(F64(i) * tau / 12.0) * radius), color)

@@ -3,7 +3,13 @@ import ./color { Color }
 import ./space { Frame, Point }
 
 // A face shows only from the side that its normal points to. One with a letter is just that letter.
-pub data Face { corners: List<Point>, normal: Point, color: Color, letter: Char? = none }
+pub data Face {
+  corners: List<Point>,
+  normal: Point,
+  style: Text,
+  is_opaque: Bool,
+  letter: Char? = none,
+}
 
 // Something that stands in a square. The props in a square are painted from the farthest anchor to
 // the nearest.
@@ -12,7 +18,8 @@ pub data Prop { anchor: Point, faces: List<Face> }
 const sunlight = Point { x: 0.35, y: 0.6, z: 0.72 }
 
 pub fn Face.new(take corners: List<Point>, normal: Point, color: Color) -> Face {
-  Face { corners, normal, color: color.darker(0.11 * (0.72 - normal.dot(sunlight))) }
+  shaded = color.darker(0.11 * (sunlight.z - normal.dot(sunlight)))
+  Face { corners, normal, style: shaded.css(), is_opaque: color.opacity == 1.0 }
 }
 
 // An upright rectangle, which shows to someone who stands behind the frame and faces its way.

@@ -55,7 +55,7 @@ fn window(frame: Frame, decor: Decor) -> List<Face> {
   ]
   dado(frame, decor) + [
     panel(frame, -half, half, sill, lintel, palette.glass.faded(0.2)),
-    Face { corners: gleam, normal: frame.ahead * -1.0, color: white.faded(0.45) },
+    Face(gleam, frame.ahead * -1.0, white.faded(0.45)),
     panel(frame, -half, -half + 3.0, sill, lintel, white),
     panel(frame, half - 3.0, half, sill, lintel, white),
     panel(frame, -half, half, sill, sill + trim, white),
