@@ -3,8 +3,11 @@ import widgets/toasts
 import widgets/tooltips
 import ./play/commands
 import ./play/controls
+import ./play/dialogs
+import ./play/session
 import ./ui/checklist { Checklist }
 import ./ui/map { MapView }
+import ./ui/new_school { NewSchool }
 import ./ui/pad { Pad }
 import ./ui/pane { Pane }
 import ./ui/status { Status }
@@ -20,7 +23,7 @@ view Page() {
 
   <main class="game dark" on.keydown={hear(event)} on.keyup={controls.release(event)}>
     <header>
-      <hgroup><h1>"Seen From Your Friend"</h1></hgroup>
+      <hgroup><h1>"Seen From Your Friend"</h1><p>{session.journal.title()}</p></hgroup>
       <Checklist/>
       <Toolbar/>
     </header>
@@ -34,6 +37,10 @@ view Page() {
       <MapView/>
       <Pad who={:otis}/>
     </div>
+    match dialogs.current {
+      some(:new_school) => <NewSchool/>
+      none => {}
+    }
     <toasts.ToastList/>
     <tooltips.Tooltips/>
   </main>

@@ -1,21 +1,25 @@
 // The game that's being played, and what changes it.
+import storage
 import widgets/toasts
-import ../architect/architect
-import ../rules/atlas { Atlas }
-import ../rules/game { Game, Move }
+import ../rules/game { Move }
 import ../rules/grid { Square }
 import ../rules/hint { Hint, hint_for }
 import ../rules/pair { Who }
 import ../rules/range { Range }
 import ../scene/scenery { Cell }
+import ./journal { Entry, Journal }
 import ./words
 
-pub var game = Game(architect.design(:small, 1))
-pub var atlas = Atlas(@game.school.plan, @game.now.pair)
+// A tab reads this only as it opens, so each tab plays its own game, and the last to move is saved.
+live saved = storage.slot("game", Journal {})
+
+pub var journal: Journal = @saved.value
+pub var game = @journal.game()
+pub var atlas = @journal.atlas(@game.school)
 pub var cells: List<Cell> = scenery.build(@game.school)
 
 // The pupil whose range the map shows, and whom a click on it moves.
-pub var walker = Who.juno
+pub var walker: Who = @game.now.last_mover
 pub live range = Range(@game.school.plan, @game.now.pair, @walker)
 
 // The pupil who looks where they're going. There's none while both are on the move, since each then
@@ -27,6 +31,15 @@ pub data Refused { square: Square, reason: Text }
 pub var refused: Refused? = none
 
 pub var hint: Hint? = none
+
+pub fn begin(take journal: Journal) {
+  @game = journal.game()
+  @atlas = journal.atlas(@game.school)
+  @cells = scenery.build(@game.school)
+  (@walker, @leader, @refused, @hint) = (:juno, none, none, none)
+  @saved.set(journal)
+  @journal = journal
+}
 
 // Returns false if the move was refused.
 pub fn play(who: Who, move: Move) -> Bool {
@@ -41,6 +54,7 @@ pub fn play(who: Who, move: Move) -> Bool {
     return false
   }
 
+  record(:move(who, move))
   @atlas.survey(@game.school.plan, @game.now.pair)
   if @hint is some(given) and not given.holds_after(before.pair, @game.now.pair) { @hint = none }
   for piece in before.missing {
@@ -56,12 +70,19 @@ pub fn play(who: Who, move: Move) -> Bool {
 pub fn undo() {
   choose_walker(@game.now.last_mover)
   @game.undo()
+  record(:undo)
   @hint = none
 }
 
 pub fn ask_for_hint() {
   @hint = hint_for(@game)
-  if @hint is some(given) { choose_walker(given.who) }
+  choose_walker(@hint?.who else return)
+  record(:hint)
+}
+
+fn record(entry: Entry) {
+  @journal.entries.push(entry)
+  @saved.set(@journal)
 }
 
 pub fn refuse(square: Square, reason: Str) { @refused = Refused { square, reason } }

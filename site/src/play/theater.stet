@@ -18,6 +18,8 @@ pub fn signs_for(who: Who) -> Signs {
   }
 }
 
+pub fn skip_ahead() { @stage = @goal }
+
 task animate {
   run while @stage != @goal
 
@@ -25,7 +27,7 @@ task animate {
   var last_frame = await Window.next_frame()
   loop {
     now = await Window.next_frame()
-    if is_instant { @stage = @goal } else { @stage.approach(@goal, (now - last_frame) / 1000.0) }
+    if is_instant { skip_ahead() } else { @stage.approach(@goal, (now - last_frame) / 1000.0) }
     last_frame = now
   }
 }

@@ -1,0 +1,48 @@
+// All that's saved of a game: which school it's in, and what the players did. Loading plays that
+// through the rules again, so no saved text can put the pupils where they couldn't have walked.
+import json { Json }
+import ../architect/architect
+import ../architect/layout { Scale }
+import ../rules/atlas { Atlas }
+import ../rules/game { Game, Move }
+import ../rules/pair { Who }
+import ../rules/school { School }
+
+pub const highest_number = 9999
+
+pub type Number = Int where 1 <= it <= highest_number, "Choose a number from 1 to 9999."
+pub type Entry = move(who: Who, move: Move) | undo | hint
+
+pub data Journal { scale: Scale = :small, number: Number = 1, entries: List<Entry> = [] }
+
+pub Entry is Json
+pub Journal is Json
+
+pub fn Journal.title(self) -> Text { "{@scale.title} no. {@number}" }
+
+pub fn Journal.hints(self) -> Int { @entries.count(entry => entry == :hint) }
+
+pub fn Journal.game(self) -> Game {
+  var game = Game(architect.design(@scale, @number))
+  for entry in @entries { entry.apply(edit game) }
+  game
+}
+
+// The map has all that was ever seen, even on steps that were undone.
+pub fn Journal.atlas(self, school: School) -> Atlas {
+  var game = Game(school), atlas = Atlas(school.plan, school.start)
+  for entry in @entries {
+    entry.apply(edit game)
+    atlas.survey(school.plan, game.now.pair)
+  }
+
+  atlas
+}
+
+fn Entry.apply(self, edit game: Game) {
+  match self {
+    :move(who, move) => _ = game.play(who, move)
+    :undo => game.undo()
+    :hint => {}
+  }
+}

@@ -1,0 +1,74 @@
+import test_tabs { css, open_blank_tab, wait }
+import ../driving { is_orange, map_color, open_game, score, walk_to, whereabouts }
+
+with test_tabs
+
+test "a new school starts afresh, with its own equipment" {
+  tab = open_game()
+  tab.press("w")
+  tab.click("New school")
+  expect tab.is_visible("This ends your game in Village school no. 1.")
+  tab.click("City academy")
+  tab.type("School number", "42")
+  tab.click("Start")
+  expect tab.texts(css("hgroup p")) == ["City academy no. 42"]
+  expect tab.count(css("header li")) == 5 and score(tab)[0] == "0 steps" and tab.is_disabled("Undo")
+  tab.reload()
+  expect tab.texts(css("hgroup p")) == ["City academy no. 42"]
+}
+
+test "a school needs a number in range, and Cancel keeps the game" {
+  tab = open_game()
+  tab.press("w")
+  tab.press("n")
+  for wrong in ["", "0", "10000", "wasd"] {
+    tab.type("School number", wrong)
+    expect tab.is_disabled("Start")
+  }
+
+  tab.click("Cancel")
+  tab.press("s")
+  expect tab.texts(css("hgroup p")) == ["Village school no. 1"] and score(tab)[0] == "2 steps"
+}
+
+test "opening the dialog stops a pupil whose key is held" {
+  tab = open_game()
+  tab.press("d")
+  tab.key_down("w")
+  tab.press("n")
+  tab.key_up("w")
+  wait(2s)
+  tab.press("escape")
+  wait(2s)
+  expect score(tab)[0] == "1 step"
+}
+
+test "a reload keeps the pupils, the map and what there is to undo" {
+  tab = open_game()
+  walk_to(tab, 14, 10)
+  tab.press("left")
+  tab.press("s")
+  tab.press("u")
+  before = (whereabouts(tab), score(tab))
+  expect before.0 == ["Gym, facing east", "Science lab, facing east"] and before.1[0] == "10 steps"
+  tab.reload()
+  expect (whereabouts(tab), score(tab)) == before and is_orange(map_color(tab, 13.71, 10))
+  tab.press("u")
+  expect whereabouts(tab)[1] == "Science lab, facing south"
+}
+
+test "a saved game that can't be read gives way to the first school" {
+  tab = open_blank_tab()
+  tab.visit("/")
+  tab.store(:local, "game", `{"number": -5}`)
+  tab.reload()
+  expect tab.texts(css("hgroup p")) == ["Village school no. 1"]
+}
+
+test "the game goes on when it can't be saved" {
+  tab = open_game()
+  tab.set_storage_full(true)
+  tab.press("w")
+  tab.press("s")
+  expect score(tab)[0] == "2 steps"
+}
