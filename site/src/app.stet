@@ -12,6 +12,7 @@ import ./ui/pad { Pad }
 import ./ui/pane { Pane }
 import ./ui/status { Status }
 import ./ui/toolbar { Toolbar }
+import ./ui/victory { Victory }
 
 view Page() {
   var listener = shortcuts.Listener()
@@ -39,6 +40,7 @@ view Page() {
     </div>
     match dialogs.current {
       some(:new_school) => <NewSchool/>
+      some(:victory) => <Victory/>
       none => {}
     }
     <toasts.ToastList/>

@@ -3,7 +3,6 @@
 import ../rules/game { Move }
 import ../rules/grid { Direction, Square }
 import ../rules/pair { Who }
-import ../rules/range { Range }
 import ./session
 import ./words
 
@@ -51,9 +50,10 @@ pub fn nudge(who: Who, move: Move) -> ignorable Bool {
 
 // A click on a pupil chooses them, and a click anywhere else sends the chosen one there.
 pub fn choose_square(square: Square) {
+  if session.game.is_won() { return }
   if Who.all.first_where(who => session.game.now.pair.square(who) == square) is some(who) {
     session.choose_walker(who)
-  } else if session.range.has(square) {
+  } else if session.range_of(session.walker).has(square) {
     send(session.walker, square)
   } else {
     session.refuse(square, words.out_of_range(session.walker))
@@ -62,7 +62,7 @@ pub fn choose_square(square: Square) {
 
 pub fn send(who: Who, square: Square) {
   @held.swap_remove(who)
-  follow(who, Range(session.game.school.plan, session.game.now.pair, who).steps_to(square))
+  follow(who, session.range_of(who).steps_to(square))
 }
 
 pub fn stop_walking() {

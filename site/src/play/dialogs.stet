@@ -1,7 +1,8 @@
 // Which dialog is open, if any.
 import ./controls
+import ./session
 
-pub type Dialog = new_school
+pub type Dialog = new_school | victory
 
 pub var current: Dialog? = none
 
@@ -11,3 +12,11 @@ pub fn open(dialog: Dialog) {
 }
 
 pub fn close() { @current = none }
+
+// The wait leaves time to see the views change places.
+task celebrate {
+  run while session.game.is_won()
+
+  await sleep(2500ms)
+  if @current is none { open(:victory) }
+}

@@ -22,6 +22,18 @@ pub fn Journal.title(self) -> Text { "{@scale.title} no. {@number}" }
 
 pub fn Journal.hints(self) -> Int { @entries.count(entry => entry == :hint) }
 
+// The school to play next, which is a size larger if there is one.
+pub fn Journal.sequel(self) -> Journal {
+  if Scale.all.get(Int(@scale) + 1) is some(larger) {
+    return Journal { scale: larger, number: @number }
+  }
+
+  Journal { scale: @scale, number: @number % highest_number + 1 }
+}
+
+expect Journal { scale: :medium, number: 7 }.sequel().title() == "City academy no. 7"
+expect Journal { scale: :large, number: 9999 }.sequel().title() == "City academy no. 1"
+
 pub fn Journal.game(self) -> Game {
   var game = Game(architect.design(@scale, @number))
   for entry in @entries { entry.apply(edit game) }

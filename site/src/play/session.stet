@@ -20,7 +20,6 @@ pub var cells: List<Cell> = scenery.build(@game.school)
 
 // The pupil whose range the map shows, and whom a click on it moves.
 pub var walker: Who = @game.now.last_mover
-pub live range = Range(@game.school.plan, @game.now.pair, @walker)
 
 // The pupil who looks where they're going. There's none while both are on the move, since each then
 // has to watch the other.
@@ -32,6 +31,10 @@ pub var refused: Refused? = none
 
 pub var hint: Hint? = none
 
+pub fn range_of(who: Who) -> Range {
+  if @game.is_won() { Range.nowhere(who) } else { Range(@game.school.plan, @game.now.pair, who) }
+}
+
 pub fn begin(take journal: Journal) {
   @game = journal.game()
   @atlas = journal.atlas(@game.school)
@@ -41,8 +44,9 @@ pub fn begin(take journal: Journal) {
   @journal = journal
 }
 
-// Returns false if the move was refused.
+// Returns false if the move was refused, or the game is over.
 pub fn play(who: Who, move: Move) -> Bool {
+  if @game.is_won() { return false }
   choose_walker(who)
   if bustle.running_for(who.friend()) { @leader = none }
   bustle(who)

@@ -1,18 +1,19 @@
 // Keeps the actors moving until they've caught up with the game.
 import ../paint/signs { Signs }
 import ../rules/pair { Who }
-import ../rules/range { Range }
 import ../scene/stage { Stage }
 import ./session
 
-live goal = Stage.of(session.game.school.plan, session.game.now, session.leader)
+// At the end, the pupils look at each other.
+live leader: Who? = if session.game.is_won() { none } else { session.leader }
+live goal = Stage.of(session.game.school.plan, session.game.now, @leader)
 
 pub var stage: Stage = @goal
 
 // The signs that are meant for one pupil.
 pub fn signs_for(who: Who) -> Signs {
   Signs {
-    range: Range(session.game.school.plan, session.game.now.pair, who),
+    range: session.range_of(who),
     refused: session.refused?.square,
     hinted: session.hint?.square,
   }

@@ -22,6 +22,8 @@ pub fn Range.new(plan: Plan, start: Pair, who: Who) -> Range {
   Range { who, last_steps }
 }
 
+pub fn Range.nowhere(who: Who) -> Range { Range { who, last_steps: Map() } }
+
 // The pupil's own square doesn't count.
 pub fn Range.has(self, square: Square) -> Bool { @last_steps.has(square) }
 

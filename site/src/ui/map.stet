@@ -19,7 +19,7 @@ pub view MapView() {
   var pointed: Square? = none
 
   live is_clickable =
-    @pointed is some(square) and (session.range.has(square) or session.game.now.pair.has(square))
+    @pointed is some(square) and (@signs.range.has(square) or session.game.now.pair.has(square))
 
   live signs = theater.signs_for(session.walker)
 

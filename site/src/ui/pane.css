@@ -26,3 +26,20 @@ figcaption {
   font-size: 0.9rem;
   pointer-events: none;
 }
+
+/* At the end, each picture crosses over to its rightful owner. */
+.cured canvas { animation: cross-over 1.3s ease-in-out }
+.juno { --from: 100% }
+.otis { --from: -100% }
+
+@keyframes cross-over {
+  from { translate: var(--from); filter: brightness(4) }
+}
+
+@media (prefers-reduced-motion: reduce) {
+  .cured canvas { animation: none }
+}
+
+@media (width < 720px) {
+  figcaption { padding: 0 8px 2px 5px; font-size: 0.62rem }
+}

@@ -22,7 +22,7 @@ pub view Pane(who: Who) {
     eyesight.paint(surface, session.game, session.cells, theater.stage, @eyes, @signs)
   }
 
-  <figure class="pane {who.name}">
+  <figure class="pane {who.name}" class.cured={@eyes == who}>
     <canvas
       role="img"
       aria-label="What {who.title} sees"
@@ -32,7 +32,8 @@ pub view Pane(who: Who) {
       }
     ></canvas>
     <figcaption>
-      <strong>"{who.title} sees"</strong>" through {@eyes.title}’s eyes"
+      <strong>"{who.title} sees"</strong>
+      " through {@eyes.title}’s {if @eyes == who { "own eyes" } else { "eyes" }}"
     </figcaption>
   </figure>
 }

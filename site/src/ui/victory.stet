@@ -1,0 +1,25 @@
+// The dialog at the end of a game.
+import widgets/dialog
+import ../play/commands
+import ../play/dialogs
+import ../play/session
+
+pub view Victory() {
+  live next = session.journal.sequel()
+
+  <dialog.Dialog aria-label="Swapped back" on.close={dialogs.close()}>
+    <h2>"Swapped back!"</h2>
+    <p>"Juno and Otis have their own eyes again, just in time for lunch."</p>
+    <dl class="stats">
+      <div><dt>"Steps"</dt><dd>"{session.game.now.steps}"</dd></div>
+      <div><dt>"Mapped"</dt><dd>"{session.atlas.percent_of(session.game.school.rooms)}%"</dd></div>
+      <div><dt>"Hints"</dt><dd>"{session.journal.hints()}"</dd></div>
+    </dl>
+    <footer>
+      <button on.click={dialogs.close()}>"Stay here"</button>
+      <button class="primary" autofocus on.click={commands.start_school(@next.scale, @next.number)}>
+        "On to {@next.title()}"
+      </button>
+    </footer>
+  </dialog.Dialog>
+}

@@ -1,0 +1,62 @@
+import json
+import test_tabs { BrowserTab, css, wait }
+import ../driving { open_game, score, status, whereabouts }
+import ../play/journal { Journal }
+import ../rules/hint { hint_for }
+import ../rules/range { Range }
+
+with test_tabs
+
+// Opens a game that's one hint from its end. Returns the tab, and how many steps the whole game
+// takes.
+fn open_near_the_end() -> (BrowserTab, Int) {
+  var saved = Journal {}, game = saved.game(), last_turn = 0
+  while hint_for(game) is some(hint) {
+    last_turn = saved.entries.size
+    for direction in Range(game.school.plan, game.now.pair, hint.who).steps_to(hint.square) {
+      expect game.play(hint.who, :go(direction)) is none
+      saved.entries.push(:move(hint.who, :go(direction)))
+    }
+  }
+
+  steps = saved.entries.size
+  saved.entries.truncate(last_turn)
+  tab = open_game()
+  tab.store(:local, "game", json.encode(saved))
+  tab.reload()
+  (tab, steps)
+}
+
+fn follow_hint(tab: BrowserTab) {
+  tab.press("h")
+  tab.press("h")
+  wait(10s)
+}
+
+test "with everything found, standing side by side swaps the views back" {
+  set_time_limit(120s)
+  (tab, steps) = open_near_the_end()
+  expect status(tab) == "That’s everything! Stand side by side to swap back."
+  follow_hint(tab)
+  expect tab.texts(css("figcaption"))
+    == ["Juno sees through Juno’s own eyes", "Otis sees through Otis’s own eyes"]
+  expect tab.texts(css("dd")) == ["{steps}", score(tab)[1].replace(" mapped", ""), "1"]
+
+  tab.click("On to Town school no. 1")
+  expect tab.texts(css("hgroup p")) == ["Town school no. 1"] and score(tab)[0] == "0 steps"
+  expect tab.texts(css("figcaption"))[0] == "Juno sees through Otis’s eyes"
+}
+
+test "after the end the pupils stay put, but the last step can be undone" {
+  set_time_limit(120s)
+  (tab, steps) = open_near_the_end()
+  follow_hint(tab)
+  tab.click("Stay here")
+  before = whereabouts(tab)
+  tab.press("a")
+  tab.press("down")
+  expect whereabouts(tab) == before and score(tab)[0] == "{steps} steps" and tab.is_disabled("Hint")
+
+  tab.click("Undo")
+  expect status(tab) == "That’s everything! Stand side by side to swap back."
+}
