@@ -6,6 +6,7 @@ import ./play/controls
 import ./play/dialogs
 import ./play/session
 import ./ui/checklist { Checklist }
+import ./ui/help { Help }
 import ./ui/map { MapView }
 import ./ui/new_school { NewSchool }
 import ./ui/pad { Pad }
@@ -19,7 +20,7 @@ view Page() {
 
   fn hear(event: KeyEvent) {
     if controls.press(event) { return }
-    if @listener.press(event, commands.all) is some(order) { commands.carry_out(order) }
+    if @listener.press(event, commands.keyed) is some(order) { commands.carry_out(order) }
   }
 
   <main class="game dark" on.keydown={hear(event)} on.keyup={controls.release(event)}>
@@ -41,6 +42,7 @@ view Page() {
     match dialogs.current {
       some(:new_school) => <NewSchool/>
       some(:victory) => <Victory/>
+      some(:help) => <Help/>
       none => {}
     }
     <toasts.ToastList/>

@@ -1,19 +1,36 @@
-import test_tabs { css, open_tab }
+import test_tabs { css, role }
+import ./driving { open_game, score }
 
 with test_tabs
 
-test "each pupil has a view through the other's eyes" {
-  tab = open_tab("/")
-  expect tab.texts(css("figcaption"))
-    == ["Juno sees through Otis’s eyes", "Otis sees through Juno’s eyes"]
+test "Help explains the rule, and the pupils' keys rest while it's open" {
+  tab = open_game()
+  tab.press("?")
+  expect tab.has_text(role(:dialog), "A pupil can step only when their friend can see both")
+  tab.press("w")
+  tab.click("Play")
+  expect score(tab)[0] == "0 steps"
+  tab.press("w")
+  expect score(tab)[0] == "1 step"
 }
 
-test "each pupil sees their own jumper" {
-  tab = open_tab("/")
-  pane = tab.bounding_box(css(".pane.juno canvas"))
-  (x, y) = (pane.width / 2.0 + 12.0, pane.height / 2.0 + 10.0)
-  (juno, otis) =
-    (tab.color_at(css(".pane.juno canvas"), x, y), tab.color_at(css(".pane.otis canvas"), x, y))
-  expect juno.r > 200 and juno.b < 90
-  expect otis.r < 70 and otis.b > 180
+test "Mute is remembered" {
+  tab = open_game()
+  expect tab.attribute("Mute", "aria-pressed") == "false"
+  tab.press("m")
+  tab.reload()
+  expect tab.attribute("Mute", "aria-pressed") == "true"
+}
+
+test "the page fits a phone" {
+  tab = open_game()
+  tab.resize(360, 740)
+  expect not tab.overflows_horizontally(css("html"))
+  button = tab.bounding_box("Otis: turn right")
+  expect button.y + button.height <= 740.0
+}
+
+test "random clicks and keys break nothing" {
+  set_time_limit(120s)
+  open_game().run_random_steps(40)
 }

@@ -6,15 +6,18 @@ import ./controls
 import ./dialogs
 import ./journal { Journal, Number }
 import ./session
+import ./sounds
 import ./theater
 
 pub table Order | label: Str   | keys: Str | icon: icons.Drawing {
   undo          | "Undo"       | "u"       | icons.undo_2
   hint          | "Hint"       | "h"       | icons.lightbulb
   new_school    | "New school" | "n"       | icons.school
+  mute          | "Mute"       | "m"       | icons.volume_x
+  help          | "Help"       | "?"       | icons.circle_question_mark
 }
 
-pub const all: List<Command<Order>> = Order.all.map(order => Command {
+pub const keyed: List<Command<Order>> = Order.all.map(order => Command {
   id: order,
   label: order.label,
   keys: order.keys,
@@ -24,21 +27,27 @@ pub fn is_possible(order: Order) -> Bool {
   match order {
     :undo => not session.game.past.is_empty()
     :hint => not session.game.is_won()
-    :new_school => true
+    :new_school | :mute | :help => true
   }
 }
 
 pub fn carry_out(order: Order) {
   if not is_possible(order) { return }
-  controls.stop_walking()
+  if order != :mute { controls.stop_walking() }
   match order {
     :undo => session.undo()
+    :hint => give_or_follow_hint()
     :new_school => dialogs.open(:new_school)
-    :hint => if session.hint is some(hint) {
-      controls.send(hint.who, hint.square)
-    } else {
-      session.ask_for_hint()
-    }
+    :mute => sounds.toggle()
+    :help => dialogs.open(:help)
+  }
+}
+
+fn give_or_follow_hint() {
+  if session.hint is some(hint) {
+    controls.send(hint.who, hint.square)
+  } else {
+    session.ask_for_hint()
   }
 }
 

@@ -1,13 +1,14 @@
 // The game that's being played, and what changes it.
 import storage
 import widgets/toasts
-import ../rules/game { Move }
+import ../rules/game { Move, Scene }
 import ../rules/grid { Square }
 import ../rules/hint { Hint, hint_for }
 import ../rules/pair { Who }
 import ../rules/range { Range }
 import ../scene/scenery { Cell }
 import ./journal { Entry, Journal }
+import ./sounds
 import ./words
 
 // A tab reads this only as it opens, so each tab plays its own game, and the last to move is saved.
@@ -61,13 +62,23 @@ pub fn play(who: Who, move: Move) -> Bool {
   record(:move(who, move))
   @atlas.survey(@game.school.plan, @game.now.pair)
   if @hint is some(given) and not given.holds_after(before.pair, @game.now.pair) { @hint = none }
-  for piece in before.missing {
-    if not @game.now.missing.has(piece) {
-      toasts.show(words.found(who, piece.equipment), kind: :success, duration: 3s)
-    }
+  announce(who, before)
+  true
+}
+
+fn announce(who: Who, before: Scene) {
+  find = before.missing.first_where(piece => not @game.now.missing.has(piece))
+  if find is some(piece) {
+    toasts.show(words.found(who, piece.equipment), kind: :success, duration: 3s)
   }
 
-  true
+  if @game.is_won() {
+    sounds.fanfare()
+  } else if find is not none {
+    sounds.chime()
+  } else if @game.now.steps > before.steps {
+    sounds.footstep(who)
+  }
 }
 
 // The map keeps what's been seen, since the players can't unsee it either.
@@ -89,7 +100,10 @@ fn record(entry: Entry) {
   @saved.set(@journal)
 }
 
-pub fn refuse(square: Square, reason: Str) { @refused = Refused { square, reason } }
+pub fn refuse(square: Square, reason: Str) {
+  @refused = Refused { square, reason }
+  sounds.bump()
+}
 
 pub fn choose_walker(who: Who) {
   @walker = who

@@ -1,12 +1,15 @@
 // Keeps the actors moving until they've caught up with the game.
 import ../paint/signs { Signs }
 import ../rules/pair { Who }
-import ../scene/stage { Stage }
+import ../scene/stage { Glance, Stage }
 import ./session
 
 // At the end, the pupils look at each other.
 live leader: Who? = if session.game.is_won() { none } else { session.leader }
-live goal = Stage.of(session.game.school.plan, session.game.now, @leader)
+live posed = Stage.of(session.game.school.plan, session.game.now, @leader)
+
+var glance: Glance? = none
+live goal = if @glance is some(glance) { @posed.glancing(glance) } else { @posed }
 
 pub var stage: Stage = @goal
 
@@ -18,6 +21,8 @@ pub fn signs_for(who: Who) -> Signs {
     hinted: session.hint?.square,
   }
 }
+
+pub fn set_glance(take turn: Glance?) { @glance = turn }
 
 pub fn skip_ahead() { @stage = @goal }
 

@@ -56,6 +56,16 @@ fn feet(plan: Plan, scene: Scene, who: Who) -> Point {
   space.middle_of(square, plan.tile(square).floor)
 }
 
+// A turn of a pupil's head that a player is making by hand.
+pub data Glance { who: Who, yaw: F64 = 0.0, pitch: F64 = 0.0 }
+
+pub fn Stage.glancing(take self, glance: Glance) -> Stage {
+  edit actor = if glance.who == :juno { @juno } else { @otis }
+  actor.yaw += glance.yaw
+  actor.pitch = (actor.pitch + glance.pitch).clamp(-1.2, 1.2)
+  self
+}
+
 // Moves the actors on by so many seconds. They get to the goal exactly, within about a second.
 pub fn Stage.approach(edit self, goal: Stage, seconds: F64) {
   @juno.approach(goal.juno, seconds)

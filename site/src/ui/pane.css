@@ -12,6 +12,8 @@ canvas {
   inset: 0;
   width: 100%;
   height: 100%;
+  cursor: grab;
+  touch-action: none;
 }
 
 figcaption {

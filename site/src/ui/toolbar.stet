@@ -1,6 +1,7 @@
 // A button for each command.
 import icons { Icon }
 import ../play/commands { Order }
+import ../play/sounds
 
 pub view Toolbar() {
   <div class="toolbar">
@@ -10,6 +11,7 @@ pub view Toolbar() {
         aria-label={order.label}
         data-tip={order.label}
         data-tip-keys={order.keys.upper_ascii()}
+        aria-pressed={if order == :mute { sounds.is_muted } else { none }}
         disabled={not commands.is_possible(order)}
         on.click={commands.carry_out(order)}
       >

@@ -1,0 +1,14 @@
+.help { width: min(44rem, 100vw - 1.5rem); max-width: none; font-size: 0.92rem }
+h2 { outline: none }
+p, ul { margin-block: 10px }
+
+.rule {
+  padding: 8px 14px;
+  border-radius: 10px;
+  background: #4a4030;
+  color: var(--gold);
+  font-weight: 700;
+}
+
+.reference { display: grid; grid-template-columns: 1fr 1fr; gap: 20px }
+footer { display: flex; justify-content: end; margin-top: 12px }

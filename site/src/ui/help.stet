@@ -1,0 +1,42 @@
+// The dialog that explains the game.
+import widgets/dialog
+import widgets/shortcuts
+import ../play/commands
+import ../play/dialogs
+import ./map_key { MapKey }
+
+pub view Help() {
+  <dialog.Dialog class="help" aria-label="How to play" on.close={dialogs.close()}>
+    <h2 tabindex="-1" autofocus>"How to play"</h2>
+    <p>
+      "After a mishap in science class, Juno and Otis each see through the other’s eyes. "
+      "Find all the equipment, and then stand side by side to swap back."
+    </p>
+    <p class="rule">
+      "A pupil can step only when their friend can see both the square they’re on and the one they’re going to."
+    </p>
+    <ul>
+      <li>
+        <strong>"Take turns. "</strong>
+        "One watches while the other walks. Heads turn by themselves, and you can drag a view to look around."
+      </li>
+      <li>
+        <strong>"Swing doors "</strong>
+        "can’t be seen through. Watch from a nearby window, where both sides of the door show."
+      </li>
+      <li>
+        <strong>"Mazes "</strong>"hide a pupil at every corner. Send the friend up to the balcony."
+      </li>
+      <li>
+        <strong>"Walk "</strong>
+        "Juno with W A S D and Otis with the arrow keys. Or click a pupil on the map, and then a dot. "
+        "Pointing at a dot shows what can be seen from there."
+      </li>
+    </ul>
+    <div class="reference">
+      <MapKey/>
+      <shortcuts.Sheet commands={commands.keyed}/>
+    </div>
+    <footer><button class="primary" on.click={dialogs.close()}>"Play"</button></footer>
+  </dialog.Dialog>
+}
