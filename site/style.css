@@ -56,6 +56,7 @@ hgroup p { margin: 0; font-size: 0.78rem; line-height: 1.2 }
 .desk > .chart { grid-area: map }
 .desk > .pad.otis { grid-area: otis }
 
+dialog, .toast { background: var(--slate) }
 .toasts { --toasts-inset: 72px 0 auto 0; margin-inline: auto }
 
 @media (width < 720px) {
@@ -66,7 +67,9 @@ hgroup p { margin: 0; font-size: 0.78rem; line-height: 1.2 }
     padding: 6px;
   }
 
-  h1 { font-size: 0.95rem }
+  h1 { font-size: 0.9rem }
+  .game > header { column-gap: 0 }
+  .game > header > ul { order: 1; width: 100% }
   .panes, .desk { gap: 6px }
   .desk { grid-template: "map map" minmax(0, 1fr) "juno otis" auto / 1fr 1fr }
 }

@@ -13,15 +13,12 @@ pub table Order | label: Str   | keys: Str | icon: icons.Drawing {
   undo          | "Undo"       | "u"       | icons.undo_2
   hint          | "Hint"       | "h"       | icons.lightbulb
   new_school    | "New school" | "n"       | icons.school
-  mute          | "Mute"       | "m"       | icons.volume_x
+  mute          | "Mute"       | "m"       | icons.volume_2
   help          | "Help"       | "?"       | icons.circle_question_mark
 }
 
-pub const keyed: List<Command<Order>> = Order.all.map(order => Command {
-  id: order,
-  label: order.label,
-  keys: order.keys,
-}) + [Command { id: Order.undo, label: "Undo", keys: "mod+z" }]
+pub const keyed: List<Command<Order>> = [Command { id: Order.undo, label: "Undo", keys: "mod+z" }]
+  + Order.all.map(order => Command { id: order, label: order.label, keys: order.keys })
 
 pub fn is_possible(order: Order) -> Bool {
   match order {

@@ -19,7 +19,29 @@ pub fn advice(game: Game, walker: Who, hint: Hint?) -> Text {
       + "A pupil can step only where their friend can see."
   }
 
+  if is_stuck_at_swing_door(game, walker) { return swing_door_tip(walker) }
+  if needs_balcony(game, walker) {
+    return "A maze has to be watched from above. Send one of them up to the balcony."
+  }
+
   "{walker.friend().title} is watching. {walker.title} can walk to any dot."
+}
+
+fn is_stuck_at_swing_door(game: Game, who: Who) -> Bool {
+  (plan, now) = (game.school.plan, game.now)
+  plan.barrier(now.pair.square(who), now.facing(who)) == :swing_door
+    and pair.refusal(plan, now.pair, who, now.facing(who)) == :out_of_sight
+}
+
+fn swing_door_tip(who: Who) -> Text {
+  "{who.friend().title} has to see both sides of that swing door. Is there a window to watch from?"
+}
+
+fn needs_balcony(game: Game, who: Who) -> Bool {
+  room = game.school.room_at(game.now.pair.square(who)) else return false
+  room.kind.has_balcony()
+    and game.now.missing.any(piece => room.has(piece.square))
+    and Who.all.all(either => game.school.plan.tile(game.now.pair.square(either)).floor == 0)
 }
 
 pub fn explain(game: Game, who: Who, direction: Direction, refusal: Refusal) -> Text {
@@ -28,8 +50,7 @@ pub fn explain(game: Game, who: Who, direction: Direction, refusal: Refusal) -> 
   match refusal {
     :friend_in_way => "{friend} is in {name}’s way."
     :blocked => "{name} can’t get past the {obstacle(plan, square, direction)}."
-    :out_of_sight if plan.barrier(square, direction) == :swing_door =>
-      "{friend} has to see both sides of that swing door. Is there a window to watch from?"
+    :out_of_sight if plan.barrier(square, direction) == :swing_door => swing_door_tip(who)
     :out_of_sight =>
       "{friend} can’t see that square, so {name} won’t step there. Move {friend} for a better view."
   }

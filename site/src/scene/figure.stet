@@ -11,6 +11,7 @@ import ./stage { Actor }
 const hip = 48.0
 const shoulder = 100.0
 const head_size = 44.0
+const widest_twist = 1.9
 
 table skin(who: Who) -> Color {
   :juno => rgb(0xb97a52)
@@ -24,13 +25,16 @@ table hair(who: Who) -> Color {
 
 // The parts are put in order for someone who looks from `eye`.
 pub fn model(who: Who, actor: Actor, eye: Point, is_cured: Bool) -> Prop {
-  body = Frame(actor.position, actor.body)
+  // The shoulders go round with a head that's turned a long way. The arrow keeps the true facing.
+  twist = space.turn_between(actor.body, actor.yaw).clamp(-widest_twist, widest_twist)
+  body = Frame(actor.position, actor.yaw - twist)
+  arrow = floor_marks.pointer(Frame(actor.position, actor.body), color_of(who))
   neck = Frame(actor.position.raised(shoulder), actor.yaw)
   iris = color_of(if is_cured { who } else { who.friend() })
   layers = [legs(body, actor.stride()), trunk(who, body, actor.stride()), head(who, neck, iris)]
   faces = layers.flat_map(parts => shapes.far_to_near(parts, eye).flat_map(part => part.faces))
   shadow = floor_marks.dot(actor.position, 30.0, ink.faded(0.18))
-  Prop { anchor: actor.position, faces: [shadow, floor_marks.pointer(body, color_of(who))] + faces }
+  Prop { anchor: actor.position, faces: [shadow, arrow] + faces }
 }
 
 fn part(frame: Frame, take faces: List<Face>) -> Prop { Prop { anchor: frame.origin, faces } }
@@ -43,7 +47,6 @@ fn legs(body: Frame, stride: F64) -> List<Prop> {
   })
 }
 
-// The satchel and the tie show which way the body faces, wherever the head is turned.
 fn trunk(who: Who, body: Frame, stride: F64) -> List<Prop> {
   waist = body.moved(0.0, 0.0, hip)
   (chest, _) = sides(waist, 40.0, 24.0)[2]
@@ -94,8 +97,9 @@ fn features(who: Who, front: Frame, iris: Color) -> List<Face> {
     panel(front, x - 2.0, x + 2.0, 19.5, 24.5, ink),
   ])
 
-  [
-    panel(front, -half, half, 0.0, 34.0, skin(who)),
-    panel(front, -5.0, 5.0, 6.0, 9.0, rgb(0x8c3b45)),
-  ] + eyes
+  smile = [(-5.0, 5.0, 5.0), (-8.0, -5.0, 7.5), (5.0, 8.0, 7.5)].map(((left, right, bottom)) => {
+    panel(front, left, right, bottom, bottom + 3.0, rgb(0x7c2f3c))
+  })
+
+  [panel(front, -half, half, 0.0, 34.0, skin(who))] + eyes + smile
 }

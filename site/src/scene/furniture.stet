@@ -132,7 +132,10 @@ pub fn partition(kind: Kind, side: Frame, variety: Int) -> Prop {
   }
 
   slab = block(side.moved(0.0, -thickness / 2.0, 0.0), square_size, thickness, height, color)
-  Prop { anchor: side.origin, faces: slab + markings }
+
+  // A pale top makes a maze easier to follow from the balcony.
+  top = mat(side.moved(0.0, -thickness / 2.0, height), square_size, thickness, color.lighter(0.45))
+  Prop { anchor: side.origin, faces: slab + markings + [top] }
 }
 
 fn shelves(front: Frame, variety: Int) -> List<Face> {

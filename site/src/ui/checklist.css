@@ -29,9 +29,10 @@ small { color: var(--muted-foreground) }
 .found svg { filter: none }
 .found small { color: var(--gold) }
 
-@media (width < 720px) {
+@media (width < 1000px) {
   ul { gap: 4px }
-  li { flex-direction: column; gap: 0; padding: 3px 6px; font-size: 0.72rem }
+  li { flex: 1; flex-direction: column; gap: 0; padding: 2px }
+  small { font-size: 0.62rem }
   strong { display: none }
   svg { width: 18px; height: 18px }
 }

@@ -43,5 +43,5 @@ figcaption {
 }
 
 @media (width < 720px) {
-  figcaption { padding: 0 8px 2px 5px; font-size: 0.62rem }
+  figcaption { padding: 0 8px 2px 5px; font-size: min(2.5vw, 0.75rem); white-space: nowrap }
 }

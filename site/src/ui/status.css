@@ -30,6 +30,6 @@ p { margin: 0 }
 }
 
 @media (width < 720px) {
-  .status-bar { height: 64px; gap: 8px; padding: 3px 10px; font-size: 0.75rem }
+  .status-bar { height: 64px; gap: 8px; padding: 3px 10px; font-size: 0.72rem }
   .score { flex-direction: column; gap: 0; font-size: 0.7rem; text-align: end }
 }

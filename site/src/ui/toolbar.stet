@@ -15,7 +15,7 @@ pub view Toolbar() {
         disabled={not commands.is_possible(order)}
         on.click={commands.carry_out(order)}
       >
-        <Icon name={order.icon}/>
+        <Icon name={if order == :mute and sounds.is_muted { icons.volume_x } else { order.icon }}/>
         <span>{order.label}</span>
       </button>
     }

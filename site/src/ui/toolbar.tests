@@ -85,3 +85,21 @@ test "asking twice for a hint walks the pupil there" {
   wait(5s)
   expect tab.texts(css("header li"))[0] == "Prism Found" and not status(tab).starts_with("Hint:")
 }
+
+test "the status line points to the balcony, and to the window by a swing door" {
+  tab = open_game()
+  walk_to(tab, 14, 10)
+  expect status(tab) == "A maze has to be watched from above. Send one of them up to the balcony."
+  click_square(tab, 7, 11)
+  walk_to(tab, 13, 9)
+  expect whereabouts(tab)[1] == "Gym, facing north"
+  expect status(tab)
+    == "Juno has to see both sides of that swing door. Is there a window to watch from?"
+  tab.press("up")
+  expect whereabouts(tab)[1] == "Gym, facing north"
+
+  click_square(tab, 14, 10)
+  walk_to(tab, 15, 9)
+  tab.press("up")
+  expect whereabouts(tab)[1] == "Corridor, facing north"
+}
