@@ -53,6 +53,14 @@ pub fn walk_to(tab: BrowserTab, x: Int, y: Int) {
   wait(5s)
 }
 
+// Walks Otis up to the gym's balcony, from where he can watch Juno in the maze.
+pub fn climb_to_balcony(tab: BrowserTab) {
+  walk_to(tab, 14, 10)
+  click_square(tab, 7, 11)
+  walk_to(tab, 17, 14)
+  click_square(tab, 14, 10)
+}
+
 pub fn is_orange(color: TestColor) -> Bool { color.r > 190 and color.g < 150 and color.b < 90 }
 pub fn is_blue(color: TestColor) -> Bool { color.r < 70 and color.g > 140 and color.b > 180 }
 pub fn brightness(color: TestColor) -> Int { color.r + color.g + color.b }

@@ -45,12 +45,13 @@ pub fn release(event: KeyEvent) {
 pub fn nudge(who: Who, move: Move) -> ignorable Bool {
   follow.stop_for(who)
   keep_walking.stop_for(who)
+  session.choose_walker(who)
   session.play(who, move)
 }
 
 // A click on a pupil chooses them, and a click anywhere else sends the chosen one there.
 pub fn choose_square(square: Square) {
-  if session.game.is_won() { return }
+  if session.game.is_won() or session.game.school.room_at(square) is none { return }
   if Who.all.first_where(who => session.game.now.pair.square(who) == square) is some(who) {
     session.choose_walker(who)
   } else if session.range_of(session.walker).has(square) {
@@ -62,6 +63,7 @@ pub fn choose_square(square: Square) {
 
 pub fn send(who: Who, square: Square) {
   @held.swap_remove(who)
+  session.choose_walker(who)
   follow(who, session.range_of(who).steps_to(square))
 }
 

@@ -48,8 +48,8 @@ pub fn begin(take journal: Journal) {
 // Returns false if the move was refused, or the game is over.
 pub fn play(who: Who, move: Move) -> Bool {
   if @game.is_won() { return false }
-  choose_walker(who)
-  if bustle.running_for(who.friend()) { @leader = none }
+  @refused = none
+  @leader = if bustle.running_for(who.friend()) { none } else { who }
   bustle(who)
 
   before = @game.now

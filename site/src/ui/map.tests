@@ -1,6 +1,7 @@
-import test_tabs { BrowserTab, TestColor }
+import test_tabs { BrowserTab, TestColor, wait }
 import ../driving {
-  brightness, click_square, is_blue, is_orange, map_color, open_game, point_at_square, walk_to,
+  brightness, click_square, climb_to_balcony, is_blue, is_orange, map_color, open_game,
+  point_at_square, score, status, walk_to,
 }
 
 with test_tabs
@@ -37,3 +38,48 @@ test "pointing at a square lights up what could be seen from it" {
   expect brightness(map_color(tab, 8, 8)) < lit - 100
   expect brightness(map_color(tab, 18, 10)) == brightness(unmapped)
 }
+
+test "a pupil who's chosen stays chosen while the other finishes a walk" {
+  tab = open_game()
+  click_square(tab, 12, 13)
+  click_square(tab, 7, 11)
+  wait(3s)
+  walk_to(tab, 7, 9)
+  expect is_orange(counter_at(tab, 12, 13)) and is_blue(counter_at(tab, 7, 9))
+}
+
+test "a click beside the building does nothing" {
+  tab = open_game()
+  before = status(tab)
+  click_square(tab, -1, 8)
+  expect status(tab) == before
+}
+
+test "the share that's mapped is the share of squares that are drawn" {
+  set_time_limit(120s)
+  tab = open_game()
+  var drawn = 0
+  for y in 1..=14 {
+    for x in 1..=18 {
+      if map_color(tab, F64(x), F64(y)) != unmapped { drawn += 1 }
+    }
+  }
+
+  expect score(tab)[1] == "{100 * drawn / (18 * 14)}% mapped"
+}
+
+test "equipment is on the map from when it's seen until it's picked up, and a hint is a star" {
+  tab = open_game()
+  expect map_color(tab, 13, 13) == unmapped
+  climb_to_balcony(tab)
+
+  // The equipment is in a dark bubble, which is wider than a dot and narrower than the star.
+  expect brightness(map_color(tab, 13, 13.36)) < 200 and not is_gold(map_color(tab, 13.58, 12.81))
+  tab.press("h")
+  expect is_gold(map_color(tab, 13.58, 12.81))
+  walk_to(tab, 13, 13)
+  walk_to(tab, 13, 12)
+  expect brightness(map_color(tab, 13, 13.36)) > 500
+}
+
+fn is_gold(color: TestColor) -> Bool { color.r > 230 and color.g > 190 and color.b < 130 }

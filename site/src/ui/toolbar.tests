@@ -1,17 +1,10 @@
-import test_tabs { BrowserTab, css, wait }
+import test_tabs { css, wait }
 import ../driving {
-  click_square, is_orange, map_color, open_game, score, status, walk_to, whereabouts,
+  click_square, climb_to_balcony, is_orange, map_color, open_game, score, status, walk_to,
+  whereabouts,
 }
 
 with test_tabs
-
-// Walks Otis up to the gym's balcony, from where he can watch Juno in the maze.
-fn climb_to_balcony(tab: BrowserTab) {
-  walk_to(tab, 14, 10)
-  click_square(tab, 7, 11)
-  walk_to(tab, 17, 14)
-  click_square(tab, 14, 10)
-}
 
 test "a step out of the friend's sight is refused, by key or by click" {
   tab = open_game()
@@ -102,4 +95,24 @@ test "the status line points to the balcony, and to the window by a swing door" 
   walk_to(tab, 15, 9)
   tab.press("up")
   expect whereabouts(tab)[1] == "Corridor, facing north"
+}
+
+test "the keys still work after the Undo button has disabled itself" {
+  tab = open_game()
+  tab.press("w")
+  tab.click("Undo")
+  tab.press("s")
+  expect score(tab)[0] == "1 step"
+}
+
+test "a walk stops when the watcher moves and loses sight of its way" {
+  tab = open_game()
+  click_square(tab, 14, 10)
+
+  // From (11, 9), the edge of the doorway hides the last square of Juno's walk.
+  for key in ["down", "down", "left", "up", "up", "up", "up"] { tab.press(key) }
+  wait(5s)
+  expect whereabouts(tab)[0].starts_with("Gym")
+    and status(tab).starts_with("Otis can’t see that square")
+  expect is_orange(map_color(tab, 12.71, 10))
 }
