@@ -78,16 +78,13 @@ pub fn Game.play(edit self, who: Who, move: Move) -> Refusal? {
   }
 
   claim if result is not none { identical(self, old self) }
-  claim if result is none {
-    @past == old @past + [before]
-      and @now.pair
-        == (if heading is some(direction) {
-          before.pair.stepped(who, direction)
-        } else {
-          before.pair
-        })
+  claim if result is none { @past == old @past + [before] }
+  claim if result is none and heading is some(direction) {
+    @now.pair == before.pair.stepped(who, direction)
+      and @now.missing == before.missing.filter(piece => not @now.pair.has(piece.square))
   }
 
+  claim if heading is none { @now.pair == before.pair and @now.missing == before.missing }
   claim identical(@school, old @school)
 
   // Nobody is moved by their friend's keys, and equipment goes only to someone who stands on it.

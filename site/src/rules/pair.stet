@@ -1,6 +1,6 @@
 // Where the two pupils stand, and the rule for taking a step.
 import ./grid { Direction, Square }
-import ./plan { Plan, stair_rise }
+import ./plan { Plan, balcony_height, stair_rise }
 import ./sight { can_see, has_line_of_sight }
 
 pub table Who | title: Str {
@@ -30,6 +30,15 @@ pub fn Pair.stepped(self, who: Who, direction: Direction) -> Pair {
 // Whether a pupil with their own eyes could walk this way: there's no barrier or furniture, and no
 // more than a stair to climb.
 pub fn has_way(plan: Plan, from: Square, direction: Direction) -> Bool {
+  // Nobody walks through anything but a door, or off the edge of a balcony.
+  claim if result {
+    plan.barrier(from, direction) is :open | :doorway | :swing_door
+  }
+
+  claim if result {
+    plan.tile(from).floor - plan.tile(from.next(direction)).floor < balcony_height
+  }
+
   to = from.next(direction)
   plan.barrier(from, direction).is_passable
     and plan.is_free(to)
