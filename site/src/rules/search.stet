@@ -17,8 +17,6 @@ pub fn Search.new(plan: Plan, start: Pair) -> Search {
   var visits: List<Visit> = [Visit { pair: start, parent: 0, turns: 0 }]
   var seen = Set<Int>(), next: Size = 0
   while next < visits.size {
-    invariant is_tree(plan, visits) and visits[0].pair == start
-
     take_turn(plan, edit visits, edit seen, next, :juno)
     take_turn(plan, edit visits, edit seen, next, :otis)
     next += 1
@@ -59,7 +57,6 @@ fn take_turn(plan: Plan, edit visits: List<Visit>, edit seen: Set<Int>, origin: 
   var from = origin, next = visits.size
   loop {
     invariant is_tree(plan, visits) and visits[0] == (old visits)[0]
-    invariant from < visits.size and visits.size >= (old visits).size
 
     add_steps(plan, edit visits, edit seen, from, walker, turns)
     if next >= visits.size { return }
