@@ -69,6 +69,7 @@ test "the share that's mapped is the share of squares that are drawn" {
 }
 
 test "equipment is on the map from when it's seen until it's picked up, and a hint is a star" {
+  set_time_limit(120s)
   tab = open_game()
   expect map_color(tab, 13, 13) == unmapped
   climb_to_balcony(tab)

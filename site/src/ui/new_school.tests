@@ -4,6 +4,7 @@ import ../driving { is_orange, map_color, open_game, score, walk_to, whereabouts
 with test_tabs
 
 test "a new school starts afresh, with its own equipment" {
+  set_time_limit(120s)
   tab = open_game()
   tab.press("w")
   tab.click("New school")

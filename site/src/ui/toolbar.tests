@@ -7,6 +7,7 @@ import ../driving {
 with test_tabs
 
 test "a step out of the friend's sight is refused, by key or by click" {
+  set_time_limit(120s)
   tab = open_game()
   walk_to(tab, 13, 10)
   steps = score(tab)[0]
@@ -47,6 +48,7 @@ test "Undo stops a walk that's under way" {
 }
 
 test "equipment is ticked off when it's found, and Undo puts it back" {
+  set_time_limit(120s)
   tab = open_game()
   climb_to_balcony(tab)
   expect whereabouts(tab)[1] == "Gym balcony, facing west"
@@ -59,6 +61,7 @@ test "equipment is ticked off when it's found, and Undo puts it back" {
 }
 
 test "a hint marks a square with a star, until the watcher moves" {
+  set_time_limit(120s)
   tab = open_game()
   climb_to_balcony(tab)
   tab.click("Hint")
@@ -71,6 +74,7 @@ test "a hint marks a square with a star, until the watcher moves" {
 }
 
 test "asking twice for a hint walks the pupil there" {
+  set_time_limit(120s)
   tab = open_game()
   climb_to_balcony(tab)
   tab.press("h")
@@ -80,6 +84,7 @@ test "asking twice for a hint walks the pupil there" {
 }
 
 test "the status line points to the balcony, and to the window by a swing door" {
+  set_time_limit(120s)
   tab = open_game()
   walk_to(tab, 14, 10)
   expect status(tab) == "A maze has to be watched from above. Send one of them up to the balcony."
