@@ -63,4 +63,5 @@ pub fn climb_to_balcony(tab: BrowserTab) {
 
 pub fn is_orange(color: TestColor) -> Bool { color.r > 190 and color.g < 150 and color.b < 90 }
 pub fn is_blue(color: TestColor) -> Bool { color.r < 70 and color.g > 140 and color.b > 180 }
+pub fn is_gold(color: TestColor) -> Bool { color.r > 230 and color.g > 190 and color.b < 130 }
 pub fn brightness(color: TestColor) -> Int { color.r + color.g + color.b }

@@ -88,6 +88,8 @@ action follow(who: Who, steps: List<Direction>) {
     if not session.play(who, :go(direction)) { return }
     await sleep(stride_time)
   }
+
+  session.look_away_from_wall(who)
 }
 
 // A key that's let go in another window is never reported.

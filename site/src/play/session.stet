@@ -4,7 +4,7 @@ import widgets/toasts
 import ../rules/game { Move, Scene }
 import ../rules/grid { Square }
 import ../rules/hint { Hint, hint_for }
-import ../rules/pair { Who }
+import ../rules/pair { Who, has_way }
 import ../rules/range { Range }
 import ../scene/scenery { Cell }
 import ./journal { Entry, Journal }
@@ -109,6 +109,12 @@ pub fn choose_walker(who: Who) {
   @walker = who
   @leader = who
   @refused = none
+}
+
+// A pupil who has ended up with their nose to a wall looks round at their friend instead.
+pub fn look_away_from_wall(who: Who) {
+  is_at_dead_end = not has_way(@game.school.plan, @game.now.pair.square(who), @game.now.facing(who))
+  if @leader == who and is_at_dead_end { @leader = none }
 }
 
 // This runs for a moment after each of a pupil's moves.

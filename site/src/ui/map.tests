@@ -1,6 +1,6 @@
 import test_tabs { BrowserTab, TestColor, wait }
 import ../driving {
-  brightness, click_square, climb_to_balcony, is_blue, is_orange, map_color, open_game,
+  brightness, click_square, climb_to_balcony, is_blue, is_gold, is_orange, map_color, open_game,
   point_at_square, score, status, walk_to,
 }
 
@@ -83,4 +83,23 @@ test "equipment is on the map from when it's seen until it's picked up, and a hi
   expect brightness(map_color(tab, 13, 13.36)) > 500
 }
 
-fn is_gold(color: TestColor) -> Bool { color.r > 230 and color.g > 190 and color.b < 130 }
+test "the light on the map is what the watcher sees, and not the walker" {
+  tab = open_game()
+
+  // Through the doorway, Otis sees the gym's far wall and Juno doesn't.
+  seen_by_otis = brightness(map_color(tab, 17, 9))
+  click_square(tab, 7, 11)
+  expect brightness(map_color(tab, 17, 9)) < seen_by_otis - 100
+}
+
+test "walls, windows, swing doors and screens each have their color, and a doorway is a gap" {
+  set_time_limit(120s)
+  tab = open_game()
+  walk_to(tab, 14, 10)
+  (window, door, screen) =
+    (map_color(tab, 7, 8.5), map_color(tab, 13, 8.5), map_color(tab, 16, 10.5))
+  expect brightness(map_color(tab, 12.5, 12)) < 80 and brightness(map_color(tab, 12.44, 10)) > 300
+  expect (window.r, window.g, window.b) == (92, 196, 255)
+  expect (door.r, door.g, door.b) == (240, 48, 79)
+  expect (screen.r, screen.g, screen.b) == (47, 107, 63)
+}

@@ -1,15 +1,18 @@
 import test_tabs { BrowserTab, TestColor, css, wait }
-import ../driving { is_blue, is_orange, open_game }
+import ../driving { climb_to_balcony, is_blue, is_gold, is_orange, open_game, walk_to }
 
 with test_tabs
 
-// The color just beside the middle of a pupil's view, which is where a watched pupil's jumper is.
-fn middle_of_view(tab: BrowserTab, who: Who) -> TestColor {
+// The color at so many pixels from the middle of a pupil's view.
+fn view_color(tab: BrowserTab, who: Who, right: F64, down: F64) -> TestColor {
   wait(2s)
   canvas = css(".pane.{who.name} canvas")
   box = tab.bounding_box(canvas)
-  tab.color_at(canvas, box.width / 2.0 + 7.0, box.height / 2.0 + 10.0)
+  tab.color_at(canvas, box.width / 2.0 + right, box.height / 2.0 + down)
 }
+
+// This is where a watched pupil's jumper is.
+fn middle_of_view(tab: BrowserTab, who: Who) -> TestColor { view_color(tab, who, 7.0, 10.0) }
 
 test "at the start, each pupil sees their own jumper" {
   tab = open_game()
@@ -48,4 +51,25 @@ test "a drag looks around, until it's let go or interrupted" {
   expect not is_orange(middle_of_view(tab, :juno))
   tab.cancel_touch()
   expect is_orange(middle_of_view(tab, :juno))
+}
+
+test "the square between the pupils has a dot for each, in their own view" {
+  tab = open_game()
+  expect is_orange(view_color(tab, :juno, 0.0, 140.0))
+    and is_blue(view_color(tab, :otis, 0.0, 140.0))
+  expect not is_orange(view_color(tab, :juno, 40.0, 140.0))
+}
+
+test "equipment floats ahead in a gold ring, and a pupil at a dead end looks round for their friend" {
+  set_time_limit(120s)
+  tab = open_game()
+  climb_to_balcony(tab)
+  walk_to(tab, 13, 12)
+  expect is_gold(view_color(tab, :otis, 43.0, -34.0))
+    and is_gold(view_color(tab, :otis, -43.0, -34.0))
+  walk_to(tab, 13, 13)
+  expect not is_gold(view_color(tab, :otis, 43.0, -34.0))
+
+  // The balcony hides most of Otis, so this looks for the end of his name tag.
+  expect is_blue(view_color(tab, :otis, -18.0, -42.0))
 }
