@@ -24,7 +24,7 @@ pub view MapView() {
   live signs = theater.signs_for(session.walker)
 
   task repaint {
-    restart on theater.stage, session.game.now, @signs, @pointed, @resizes
+    restart on theater.stage, session.game.now, session.atlas, @signs, @pointed, @resizes
 
     surface = Surface.of(@canvas else return) else return
     painter.paint(surface, session.game, session.atlas, theater.stage, @signs, @pointed)

@@ -73,3 +73,17 @@ test "the game goes on when it can't be saved" {
   tab.press("s")
   expect score(tab)[0] == "2 steps"
 }
+
+test "starting the same school again rubs out the map" {
+  set_time_limit(120s)
+  tab = open_game()
+  unmapped = map_color(tab, 18, 10)
+  walk_to(tab, 12, 10)
+  for _ in 0..8 { tab.press("u") }
+  tab.reload()
+  expect tab.is_disabled("Undo") and map_color(tab, 18, 10) != unmapped
+  tab.press("n")
+  tab.type("School number", "1")
+  tab.press("enter")
+  expect map_color(tab, 18, 10) == unmapped
+}
