@@ -19,7 +19,21 @@ pub table Direction.to_right(self) -> Direction {
 pub fn Direction.opposite(self) -> Direction { @to_right().to_right() }
 pub fn Direction.to_left(self) -> Direction { @opposite().to_right() }
 
+// On the map, a right turn is a quarter turn clockwise, and a left turn the other way.
+pub proof fn turns_are_true(facing: Direction) {
+  claim (facing.to_right().dx, facing.to_right().dy) == (-facing.dy, facing.dx)
+  claim (facing.to_left().dx, facing.to_left().dy) == (facing.dy, -facing.dx)
+  claim (facing.opposite().dx, facing.opposite().dy) == (-facing.dx, -facing.dy)
+}
+
 pub fn Square.next(self, direction: Direction) -> Square {
+  claim match direction {
+    :north => result.x == @x and result.y == @y - 1
+    :east => result.x == @x + 1 and result.y == @y
+    :south => result.x == @x and result.y == @y + 1
+    :west => result.x == @x - 1 and result.y == @y
+  }
+
   Square { x: @x + direction.dx, y: @y + direction.dy }
 }
 

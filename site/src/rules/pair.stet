@@ -9,6 +9,8 @@ pub table Who | title: Str {
 }
 
 pub fn Who.friend(self) -> Who {
+  claim result != self
+
   if self == :juno { :otis } else { :juno }
 }
 
@@ -21,6 +23,9 @@ pub fn Pair.square(self, who: Who) -> Square {
 pub fn Pair.has(self, square: Square) -> Bool { @juno == square or @otis == square }
 
 pub fn Pair.stepped(self, who: Who, direction: Direction) -> Pair {
+  claim result.square(who) == @square(who).next(direction)
+  claim result.square(who.friend()) == @square(who.friend())
+
   match who {
     :juno => Pair { ..self, juno: @juno.next(direction) }
     :otis => Pair { ..self, otis: @otis.next(direction) }
@@ -30,6 +35,8 @@ pub fn Pair.stepped(self, who: Who, direction: Direction) -> Pair {
 // Whether a pupil with their own eyes could walk this way: there's no barrier or furniture, and no
 // more than a stair to climb.
 pub fn has_way(plan: Plan, from: Square, direction: Direction) -> Bool {
+  claim result == is_open_way(plan, from, direction)
+
   // Nobody walks through anything but a door, or off the edge of a balcony.
   claim if result {
     plan.barrier(from, direction) is :open | :doorway | :swing_door
@@ -51,6 +58,11 @@ pub type Refusal = blocked | friend_in_way | out_of_sight
 pub fn refusal(plan: Plan, pair: Pair, who: Who, direction: Direction) -> Refusal? {
   claim (result is none) == is_allowed(plan, pair, who, direction)
 
+  // The players are told the true reason.
+  claim (result == :blocked) == not is_open_way(plan, pair.square(who), direction)
+  claim (result == :friend_in_way)
+    == (result != :blocked and pair.square(who).next(direction) == pair.square(who.friend()))
+
   (from, friend) = (pair.square(who), pair.square(who.friend()))
   to = from.next(direction)
   if not has_way(plan, from, direction) { return :blocked }
@@ -67,7 +79,19 @@ pub fn Pair.can_stand_in(self, plan: Plan) -> Bool {
 
 // The pupils are next to each other, with nothing in between.
 pub fn are_side_by_side(plan: Plan, pair: Pair) -> Bool {
+  claim result == are_together(plan, pair)
+
   pair.juno.direction_to(pair.otis) is some(direction) and has_way(plan, pair.juno, direction)
+}
+
+// The README's words for a way. It names the barriers and the heights itself, so that a slip in
+// `has_way` or in the table of barriers can't change both.
+pub spec fn is_open_way(plan: Plan, from: Square, direction: Direction) -> Bool {
+  (here, there) = (plan.tile(from), plan.tile(from.next(direction)))
+  plan.has(from.next(direction))
+    and there.furniture is none
+    and plan.barrier(from, direction) is :open | :doorway | :swing_door
+    and here.floor - stair_rise <= there.floor <= here.floor + stair_rise
 }
 
 // The brief's rule. A step goes to a vacant square next door, and is allowed exactly when the
@@ -75,10 +99,19 @@ pub fn are_side_by_side(plan: Plan, pair: Pair) -> Bool {
 pub spec fn is_allowed(plan: Plan, pair: Pair, who: Who, direction: Direction) -> Bool {
   (from, friend) = (pair.square(who), pair.square(who.friend()))
   to = from.next(direction)
-  has_way(plan, from, direction)
+  is_open_way(plan, from, direction)
     and to != friend
     and has_line_of_sight(plan, friend, from)
     and has_line_of_sight(plan, friend, to)
+}
+
+// One pupil could walk straight onto the other's square, if it were vacant.
+pub spec fn are_together(plan: Plan, pair: Pair) -> Bool {
+  any direction: Direction {
+    pair.otis.x - pair.juno.x == direction.dx
+      and pair.otis.y - pair.juno.y == direction.dy
+      and is_open_way(plan, pair.juno, direction)
+  }
 }
 
 // Each pupil has a square of their own inside the building, and they can see each other.

@@ -18,6 +18,7 @@ test "walls, windows, railings, partitions, furniture and the edge of the plan a
 
 test "a pupil climbs or drops one stair at a time" {
   expect why_not(". . 1", at(1, 0), :east, at(0, 0)) is none
+  expect why_not("1 1 .", at(1, 0), :east, at(0, 0)) is none
   expect why_not(". . 2", at(1, 0), :east, at(0, 0)) == :blocked
   expect why_not("2 2 .", at(1, 0), :east, at(0, 0)) == :blocked
 }

@@ -81,7 +81,15 @@ pub fn Plan.barrier(self, square: Square, side: Direction) -> Barrier {
   }
 }
 
+// A barrier is the same from both of its sides.
+pub proof fn barriers_are_shared(plan: Plan, square: Square, side: Direction) {
+  require plan.has(square)
+  claim plan.barrier(square, side) == plan.barrier(square.next(side), side.opposite())
+}
+
 pub fn Plan.set_barrier(edit self, square: Square, side: Direction, barrier: Barrier) {
+  claim @barrier(square, side) == barrier
+
   match side {
     :east => @edit_tile(square).east = barrier
     :south => @edit_tile(square).south = barrier

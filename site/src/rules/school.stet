@@ -48,7 +48,9 @@ pub fn School.of(search: Search, rooms: [Room], pieces: [Piece]) -> School? {
     invariant every cache in caches { can_get(search.plan, start, cache) }
 
     index = try search.visits.find_where(visit => visit.pair.has(piece.square))
-    caches.push(Cache { piece, route: search.route_to(index) })
+    cache = Cache { piece, route: search.route_to(index) }
+    prove can_get(search.plan, start, cache)
+    caches.push(cache)
   }
 
   School { plan: search.plan, rooms, start, caches }
