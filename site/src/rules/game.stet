@@ -8,6 +8,11 @@ pub type Move = turn_left | turn_right | forward | back | go(Direction)
 
 // The way that a move takes a pupil, if it's a step.
 pub fn Move.heading(self, facing: Direction) -> Direction? {
+  claim (result is none) == (self is :turn_left | :turn_right)
+  claim if self == :forward { result == facing }
+  claim if self == :back { result == facing.opposite() }
+  claim if self is :go(direction) { result == direction }
+
   match self {
     :turn_left | :turn_right => none
     :forward => facing
@@ -55,6 +60,7 @@ pub type Game {
 // The pupils begin by facing each other.
 pub fn Game.new(take school: School) -> Game {
   claim result.now.pair == result.school.start and result.now.missing == result.school.pieces()
+  claim identical(result.school, old school) and result.now.steps == 0 and result.past.is_empty()
 
   start = copy school.start
   facing = if start.otis.y < start.juno.y { Direction.north } else { Direction.south }
@@ -86,6 +92,20 @@ pub fn Game.play(edit self, who: Who, move: Move) -> Refusal? {
 
   claim if heading is none { @now.pair == before.pair and @now.missing == before.missing }
   claim identical(@school, old @school)
+
+  // Backing up leaves a pupil facing as they were.
+  claim if result is none {
+    @now.facing(who) == match move {
+      :turn_left => before.facing(who).to_left()
+      :turn_right => before.facing(who).to_right()
+      :forward | :back => before.facing(who)
+      :go(direction) => direction
+    }
+  }
+
+  // The count goes up by one whenever a pupil changes squares, and at no other time.
+  claim @now.steps == before.steps + if @now.pair == before.pair { 0 } else { 1 }
+  claim if result is none { @now.last_mover == who }
 
   // Nobody is moved by their friend's keys, and equipment goes only to someone who stands on it.
   claim @now.pair.square(who.friend()) == before.pair.square(who.friend())

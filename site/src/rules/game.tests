@@ -30,6 +30,16 @@ test "a pupil turns on the spot, and steps forward or back" {
   expect game.now.juno_facing == :south
 }
 
+test "backing up keeps a pupil's facing, going turns them, and a refused step does neither" {
+  var game = small_game()
+  play_all(edit game, :juno, [:turn_right, :back])
+  expect (game.now.pair.juno, game.now.juno_facing, game.now.steps) == (at(1, 0), :west, 1)
+  play_all(edit game, :juno, [:go(:south)])
+  expect (game.now.pair.juno, game.now.juno_facing, game.now.steps) == (at(1, 1), :south, 2)
+  expect game.play(:juno, :go(:west)) == :friend_in_way
+  expect (game.now.pair.juno, game.now.juno_facing, game.now.steps) == (at(1, 1), :south, 2)
+}
+
 test "the game is won by finding everything and then standing side by side" {
   var game = small_game()
   expect not game.is_won()
