@@ -47,6 +47,7 @@ pub fn begin(take journal: Journal) {
 
 // Returns false if the move was refused, or the game is over.
 pub fn play(who: Who, move: Move) -> Bool {
+  // The rules would refuse this too, but a key that's pressed after the end shouldn't get a bump.
   if @game.is_won() { return false }
   @refused = none
   @leader = if bustle.running_for(who.friend()) { none } else { who }

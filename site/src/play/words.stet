@@ -6,9 +6,11 @@ import ../rules/pair { Refusal, Who }
 import ../rules/plan { Plan }
 import ../rules/school { Equipment }
 
+const cured = "Juno and Otis have their own eyes back."
+
 // What to do next, for when there's nothing more pressing to say.
 pub fn advice(game: Game, walker: Who, hint: Hint?) -> Text {
-  if game.is_won() { return "Juno and Otis have their own eyes back." }
+  if game.is_won() { return cured }
   if hint is some(given) {
     return "Hint: walk {given.who.title} to the star, while {given.who.friend().title} stays put. Ask again to be walked there."
   }
@@ -48,6 +50,7 @@ pub fn explain(game: Game, who: Who, direction: Direction, refusal: Refusal) -> 
   (name, friend) = (who.title, who.friend().title)
   (plan, square) = (game.school.plan, game.now.pair.square(who))
   match refusal {
+    :game_over => cured
     :friend_in_way => "{friend} is in {name}’s way."
     :blocked => "{name} can’t get past the {obstacle(plan, square, direction)}."
     :out_of_sight if plan.barrier(square, direction) == :swing_door => swing_door_tip(who)

@@ -1,6 +1,7 @@
 // A game in progress: how the pupils stand, what they've found, and how they got there.
 import ./grid { Direction }
-import ./pair { Pair, Refusal, Who, is_allowed, is_safe, no_step_strands }
+import ./pair { Pair, Refusal, Who, are_together, is_allowed, is_safe, no_step_strands }
+import ./plan { Plan }
 import ./school { Piece, School }
 
 // `go` turns to a direction and steps that way, as one move.
@@ -48,6 +49,11 @@ fn Scene.face(edit self, who: Who, facing: Direction) {
   if who == :juno { @juno_facing = facing } else { @otis_facing = facing }
 }
 
+// To win is to have found everything, and to stand side by side.
+pub spec fn is_win(plan: Plan, scene: Scene) -> Bool {
+  scene.missing.is_empty() and are_together(plan, scene.pair)
+}
+
 pub type Game {
   pub readonly school: School,
   pub readonly now: Scene,
@@ -56,6 +62,8 @@ pub type Game {
   // The pupils are never out of each other's sight, nor in the furniture, nor outside.
   claim is_safe(@school.plan, @now.pair)
   claim every scene in @past { is_safe(@school.plan, scene.pair) }
+  // No move ever follows a win.
+  claim every scene in @past { not is_win(@school.plan, scene) }
 
 // The pupils begin by facing each other.
 pub fn Game.new(take school: School) -> Game {
@@ -78,9 +86,12 @@ pub fn Game.new(take school: School) -> Game {
 pub fn Game.play(edit self, who: Who, move: Move) -> Refusal? {
   spec before = old @now
   spec heading = move.heading(before.facing(who))
-  claim match heading {
-    some(direction) => (result is none) == is_allowed(@school.plan, before.pair, who, direction)
-    none => result is none
+  claim (result == :game_over) == is_win(@school.plan, before)
+  claim if not is_win(@school.plan, before) {
+    match heading {
+      some(direction) => (result is none) == is_allowed(@school.plan, before.pair, who, direction)
+      none => result is none
+    }
   }
 
   claim if result is not none { identical(self, old self) }
@@ -112,6 +123,7 @@ pub fn Game.play(edit self, who: Who, move: Move) -> Refusal? {
   claim @now.facing(who.friend()) == before.facing(who.friend())
   claim every piece in before.missing { @now.missing.has(piece) or @now.pair.has(piece.square) }
 
+  if @is_won() { return :game_over }
   var next = copy @now
   if move.heading(next.facing(who)) is some(direction) {
     if pair.refusal(@school.plan, next.pair, who, direction) is some(refusal) { return refusal }
@@ -137,6 +149,8 @@ pub fn Game.undo(edit self) {
 
 // The equipment works once it's all been found, and the pupils can both hold it.
 pub fn Game.is_won(self) -> Bool {
+  claim result == is_win(@school.plan, @now)
+
   @now.missing.is_empty() and pair.are_side_by_side(@school.plan, @now.pair)
 }
 

@@ -53,6 +53,21 @@ test "the game is won by finding everything and then standing side by side" {
   expect game.is_won()
 }
 
+test "once the game is won, the pupils stay put unless it's undone" {
+  var game = small_game()
+  play_all(edit game, :juno, [:go(:east), :go(:east), :go(:south)])
+  play_all(edit game, :otis, [:back, :go(:east), :forward])
+  play_all(edit game, :juno, [:go(:west), :forward, :go(:south)])
+  play_all(edit game, :otis, [:back])
+  (won, who) = (copy game, each(Who.juno, Who.otis))
+  for move in [Move.turn_left, :turn_right, :forward, :back, :go(:north), :go(:east)] {
+    expect game.play(who, move) == :game_over and game == won
+  }
+
+  game.undo()
+  expect game.play(:otis, :turn_left) is none
+}
+
 test "undoing a find puts the equipment back" {
   var game = small_game()
   play_all(edit game, :juno, [:go(:east), :go(:east), :go(:south)])

@@ -52,13 +52,14 @@ pub fn has_way(plan: Plan, from: Square, direction: Direction) -> Bool {
     and (plan.tile(to).floor - plan.tile(from).floor).abs() <= stair_rise
 }
 
-pub type Refusal = blocked | friend_in_way | out_of_sight
+pub type Refusal = blocked | friend_in_way | out_of_sight | game_over
 
 // Why this step can't be taken, or none if it can.
 pub fn refusal(plan: Plan, pair: Pair, who: Who, direction: Direction) -> Refusal? {
   claim (result is none) == is_allowed(plan, pair, who, direction)
 
   // The players are told the true reason.
+  claim result != :game_over
   claim (result == :blocked) == not is_open_way(plan, pair.square(who), direction)
   claim (result == :friend_in_way)
     == (result != :blocked and pair.square(who).next(direction) == pair.square(who.friend()))
