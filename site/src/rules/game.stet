@@ -3,6 +3,7 @@ import ./grid { Direction }
 import ./pair { Pair, Refusal, Who, are_together, is_allowed, is_safe, no_step_strands }
 import ./plan { Plan }
 import ./school { Piece, School }
+import ./search { is_step }
 
 // `go` turns to a direction and steps that way, as one move.
 pub type Move = turn_left | turn_right | forward | back | go(Direction)
@@ -54,6 +55,20 @@ pub spec fn is_win(plan: Plan, scene: Scene) -> Bool {
   scene.missing.is_empty() and are_together(plan, scene.pair)
 }
 
+// One move can lead from the first scene to the second. Equipment goes only to someone who stands
+// on it.
+spec fn leads_to(plan: Plan, before: Scene, after: Scene) -> Bool {
+  (after.pair == before.pair or is_step(plan, before.pair, after.pair))
+    and every piece in before.missing { after.missing.has(piece) or after.pair.has(piece.square) }
+}
+
+// What's missing is the school's own, and isn't under a pupil's feet.
+spec fn fits(school: School, scene: Scene) -> Bool {
+  every piece in scene.missing {
+    not scene.pair.has(piece.square) and any cache in school.caches { cache.piece == piece }
+  }
+}
+
 pub type Game {
   pub readonly school: School,
   pub readonly now: Scene,
@@ -64,6 +79,18 @@ pub type Game {
   claim every scene in @past { is_safe(@school.plan, scene.pair) }
   // No move ever follows a win.
   claim every scene in @past { not is_win(@school.plan, scene) }
+  claim fits(@school, @now) and every scene in @past { fits(@school, scene) }
+  // The scenes go back to the start, a move at a time.
+  claim scene_at(@past, @now, 0).pair == @school.start
+  claim scene_at(@past, @now, 0).missing == @school.pieces()
+  claim every i in 0..@past.size {
+    leads_to(@school.plan, @past[i], scene_at(@past, @now, i + 1))
+  }
+
+// The scene after so many moves.
+pub spec fn scene_at(past: [Scene], now: Scene, moves: Int) -> Scene {
+  if 0 <= moves < past.size { past[moves] } else { now }
+}
 
 // The pupils begin by facing each other.
 pub fn Game.new(take school: School) -> Game {

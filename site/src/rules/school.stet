@@ -1,6 +1,6 @@
 // A school that's ready to play: a building, a place to start, and equipment to find.
 import ./grid { Square }
-import ./pair { Pair, is_safe }
+import ./pair { Pair, are_side_by_side, are_together, is_safe }
 import ./plan { Plan }
 import ./room { Room }
 import ./search { Search, is_route }
@@ -23,10 +23,16 @@ pub type School {
   pub readonly rooms: List<Room>,
   pub readonly start: Pair,
   pub readonly caches: List<Cache>,
+  // The evidence that the pupils can get to stand side by side.
+  pub readonly reunion: List<Pair>,
 }
   claim is_safe(@plan, @start)
   // Allowed steps lead from the start to every piece of equipment.
   claim every cache in @caches { can_get(@plan, @start, cache) }
+  // Only a step picks a piece up, so none may lie where a pupil starts.
+  claim every cache in @caches { not @start.has(cache.piece.square) }
+  claim is_route(@plan, @reunion) and @reunion[0] == @start
+  claim are_together(@plan, @reunion[@reunion.size - 1])
 
 spec fn can_get(plan: Plan, start: Pair, cache: Cache) -> Bool {
   is_route(plan, cache.route)
@@ -34,13 +40,16 @@ spec fn can_get(plan: Plan, start: Pair, cache: Cache) -> Bool {
     and cache.route[cache.route.size - 1].has(cache.piece.square)
 }
 
-// Leaves each piece of equipment on its square. It's none if the pupils couldn't
-// start where the search did, or if the search never reached one of the squares.
+// Leaves each piece of equipment on its square. It's none if the pupils couldn't start where the
+// search did or would start on a piece, or if the search never reached one of the squares, or never
+// brought the pupils together.
 pub fn School.of(search: Search, rooms: [Room], pieces: [Piece]) -> School? {
   claim if result is some(school) { school.pieces() == pieces }
 
   start = search.visits[0].pair
   if not start.can_stand_in(search.plan) { return none }
+  if pieces.any(piece => start.has(piece.square)) { return none }
+  meeting = try search.visits.find_where(visit => are_side_by_side(search.plan, visit.pair))
 
   var caches = List<Cache>()
   for i, piece in pieces {
@@ -53,7 +62,7 @@ pub fn School.of(search: Search, rooms: [Room], pieces: [Piece]) -> School? {
     caches.push(cache)
   }
 
-  School { plan: search.plan, rooms, start, caches }
+  School { plan: search.plan, rooms, start, caches, reunion: search.route_to(meeting) }
 }
 
 pub fn School.pieces(self) -> List<Piece> { @caches.map(cache => cache.piece) }

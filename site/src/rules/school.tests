@@ -11,6 +11,12 @@ test "equipment can be left where the pupils can get it" {
 test "equipment can't be left where it can only be seen" { expect school_with_prism_at(3) is none }
 
 test "the pupils can't start on one square, or outside" {
-  expect school_with_prism_at(0, start: Pair { juno: at(0, 0), otis: at(0, 0) }) is none
-  expect school_with_prism_at(0, start: Pair { juno: at(0, 0), otis: at(0, 1) }) is none
+  expect school_with_prism_at(2, start: Pair { juno: at(0, 0), otis: at(0, 0) }) is none
+  expect school_with_prism_at(2, start: Pair { juno: at(0, 0), otis: at(0, 1) }) is none
+}
+
+test "equipment can't be left under a pupil" { expect school_with_prism_at(each(0, 1)) is none }
+
+test "there's no school in which the pupils can never stand side by side" {
+  expect school_with_prism_at(2, start: Pair { juno: at(0, 0), otis: at(3, 0) }) is none
 }

@@ -99,7 +99,7 @@ pub spec fn is_route(plan: Plan, route: [Pair]) -> Bool {
   route.size > 0 and every i in 1..route.size { is_step(plan, route[i - 1], route[i]) }
 }
 
-spec fn is_step(plan: Plan, before: Pair, after: Pair) -> Bool {
+pub spec fn is_step(plan: Plan, before: Pair, after: Pair) -> Bool {
   any who: Who {
     any direction: Direction {
       is_allowed(plan, before, who, direction) and after == before.stepped(who, direction)
