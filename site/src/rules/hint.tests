@@ -13,7 +13,7 @@ fn follow(edit game: Game, hint: Hint) {
 test "hints win the game, however far the pupils have wandered" {
   set_time_limit(120s)
   number = each(0..4)
-  var game = Game(architect.design(each(Scale.small, Scale.large), number))
+  var game = Game(architect.design(each(Scale.small, Scale.medium, Scale.large), number))
   var rng = random.new(number)
   for _ in 0..2000 {
     _ = game.play(Who.all[rng.below(2)], :go(Direction.all[rng.below(4)]))
