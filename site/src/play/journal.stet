@@ -1,12 +1,9 @@
 // All that's saved of a game: which school it's in, and what the players did. Loading plays that
 // through the rules again, so no saved text can put the pupils where they couldn't have walked.
 import json { Json }
-import ../architect/architect
 import ../architect/layout { Scale }
-import ../rules/atlas { Atlas }
-import ../rules/game { Game, Move }
+import ../rules/game { Move }
 import ../rules/pair { Who }
-import ../rules/school { School }
 
 pub const highest_number = 9999
 
@@ -33,28 +30,3 @@ pub fn Journal.sequel(self) -> Journal {
 
 expect Journal { scale: :medium, number: 7 }.sequel().title() == "City academy no. 7"
 expect Journal { scale: :large, number: 9999 }.sequel().title() == "City academy no. 1"
-
-pub fn Journal.game(self) -> Game {
-  var game = Game(architect.design(@scale, @number))
-  for entry in @entries { entry.apply(edit game) }
-  game
-}
-
-// The map has all that was ever seen, even on steps that were undone.
-pub fn Journal.atlas(self, school: School) -> Atlas {
-  var game = Game(school), atlas = Atlas(school.plan, school.start)
-  for entry in @entries {
-    entry.apply(edit game)
-    atlas.survey(school.plan, game.now.pair)
-  }
-
-  atlas
-}
-
-fn Entry.apply(self, edit game: Game) {
-  match self {
-    :move(who, move) => _ = game.play(who, move)
-    :undo => game.undo()
-    :hint => {}
-  }
-}

@@ -4,19 +4,21 @@ import widgets/toasts
 import ../rules/game { Move, Scene }
 import ../rules/grid { Square }
 import ../rules/hint { Hint, hint_for }
-import ../rules/pair { Who, has_way }
+import ../rules/pair { Refusal, Who, has_way }
 import ../rules/range { Range }
 import ../scene/scenery { Cell }
 import ./journal { Entry, Journal }
+import ./playthrough { Playthrough }
 import ./sounds
 import ./words
 
 // A tab reads this only as it opens, so each tab plays its own game, and the last to move is saved.
 live saved = storage.slot("game", Journal {})
 
-pub var journal: Journal = @saved.value
-pub var game = @journal.game()
-pub var atlas = @journal.atlas(@game.school)
+var playthrough = Playthrough(@saved.value)
+pub live journal = @playthrough.journal
+pub live game = @playthrough.state.game
+pub live atlas = @playthrough.state.atlas
 pub var cells: List<Cell> = scenery.build(@game.school)
 
 // The pupil whose range the map shows, and whom a click on it moves.
@@ -37,12 +39,10 @@ pub fn range_of(who: Who) -> Range {
 }
 
 pub fn begin(take journal: Journal) {
-  @game = journal.game()
-  @atlas = journal.atlas(@game.school)
+  @playthrough = Playthrough(journal)
   @cells = scenery.build(@game.school)
   (@walker, @leader, @refused, @hint) = (:juno, none, none, none)
-  @saved.set(journal)
-  @journal = journal
+  @saved.set(@journal)
 }
 
 // Returns false if the move was refused, or the game is over.
@@ -54,14 +54,12 @@ pub fn play(who: Who, move: Move) -> Bool {
   bustle(who)
 
   before = @game.now
-  if @game.play(who, move) is some(refusal) {
+  if record(:move(who, move)) is some(refusal) {
     direction = move.heading(before.facing(who)) else panic("only a step is refused")
     refuse(before.pair.square(who).next(direction), words.explain(@game, who, direction, refusal))
     return false
   }
 
-  record(:move(who, move))
-  @atlas.survey(@game.school.plan, @game.now.pair)
   if @hint is some(given) and not given.holds_after(before.pair, @game.now.pair) { @hint = none }
   announce(who, before)
   true
@@ -85,7 +83,6 @@ fn announce(who: Who, before: Scene) {
 // The map keeps what's been seen, since the players can't unsee it either.
 pub fn undo() {
   choose_walker(@game.now.last_mover)
-  @game.undo()
   record(:undo)
   @hint = none
 }
@@ -96,9 +93,10 @@ pub fn ask_for_hint() {
   record(:hint)
 }
 
-fn record(entry: Entry) {
-  @journal.entries.push(entry)
-  @saved.set(@journal)
+fn record(entry: Entry) -> ignorable Refusal? {
+  refusal = @playthrough.record(entry)
+  if refusal is none { @saved.set(@journal) }
+  refusal
 }
 
 pub fn refuse(square: Square, reason: Str) {

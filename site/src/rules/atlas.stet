@@ -24,6 +24,8 @@ pub fn Atlas.percent_of(self, rooms: [Room]) -> Int {
 }
 
 pub fn Atlas.survey(edit self, plan: Plan, pair: Pair) {
+  claim every square in old @seen { @seen.has(square) }
+
   for viewpoint in [pair.juno, pair.otis] {
     if @viewpoints.has(viewpoint) { continue }
     @viewpoints.add(viewpoint)
@@ -34,6 +36,8 @@ pub fn Atlas.survey(edit self, plan: Plan, pair: Pair) {
 // No line of sight gets to the middle of a cupboard, so furniture is mapped from the floor beside
 // it.
 fn Atlas.note(edit self, plan: Plan, square: Square) {
+  claim every known in old @seen { @seen.has(known) }
+
   if plan.tile(square).furniture == :lawn { return }
   @seen.add(square)
   if not plan.is_free(square) { return }

@@ -2,6 +2,7 @@ import json
 import test_tabs { BrowserTab, css, wait }
 import ../driving { open_game, score, status, whereabouts }
 import ../play/journal { Journal }
+import ../play/playthrough { Playthrough }
 import ../rules/hint { hint_for }
 import ../rules/range { Range }
 
@@ -10,7 +11,7 @@ with test_tabs
 // Opens a game that's one hint from its end. Returns the tab, and how many steps the whole game
 // takes.
 fn open_near_the_end() -> (BrowserTab, Int) {
-  var saved = Journal {}, game = saved.game(), last_turn = 0
+  var saved = Journal {}, game = Playthrough(saved).state.game, last_turn = 0
   while hint_for(game) is some(hint) {
     last_turn = saved.entries.size
     for direction in Range(game.school.plan, game.now.pair, hint.who).steps_to(hint.square) {

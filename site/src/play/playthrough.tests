@@ -1,0 +1,86 @@
+import json
+import random { Rng }
+import ../rules/game { Move }
+import ../rules/grid { Direction }
+import ../rules/hint { hint_for }
+import ../rules/pair { Pair, Who }
+import ../rules/range { Range }
+import ../rules/sketches { at }
+
+fn read_back(text: Str) -> Playthrough {
+  Playthrough(json.decode<Journal>(text) catch e { panic("a saved game can be read: {e}") })
+}
+
+// Returns false if there's no hint, because the game is won.
+pub fn follow_hint(edit playthrough: Playthrough) -> ignorable Bool {
+  game = copy playthrough.state.game
+  hint = hint_for(game) else return false
+  playthrough.record(:hint)
+  for direction in Range(game.school.plan, game.now.pair, hint.who).steps_to(hint.square) {
+    expect playthrough.record(:move(hint.who, :go(direction))) is none
+  }
+
+  true
+}
+
+fn any_entry(edit rng: Rng) -> Entry {
+  moves = [Move.turn_left, :turn_right, :forward, :back, :go(Direction.all[rng.below(4)])]
+  if rng.chance(0.25) { :undo } else { :move(Who.all[rng.below(2)], moves[rng.below(5)]) }
+}
+
+test "a journal reads back as it was written" (journal: Journal) {
+  expect json.decode<Journal>(json.encode(journal)) == journal
+}
+
+test "a reload gives back the same game and map, all through a long game" {
+  set_time_limit(120s)
+  scale = each(Scale.small, Scale.medium, Scale.large)
+  var playthrough = Playthrough(Journal { scale, number: 3 }), rng = random.new(Int(scale))
+  for _ in 0..6 {
+    for _ in 0..100 { playthrough.record(any_entry(edit rng)) }
+    for _ in 0..3 { follow_hint(edit playthrough) }
+    expect read_back(json.encode(playthrough.journal)) == playthrough
+  }
+
+  while follow_hint(edit playthrough) {}
+  expect playthrough.state.game.is_won()
+  expect read_back(json.encode(playthrough.journal)) == playthrough
+}
+
+test "undoing a whole game leaves the first game, and all of the map" {
+  var playthrough = Playthrough(Journal {})
+  first = copy playthrough.state
+  while follow_hint(edit playthrough) {}
+  last = copy playthrough.state
+  for _ in last.game.past { playthrough.record(:undo) }
+  expect playthrough.state == State { game: first.game, atlas: last.atlas }
+  expect first.atlas != last.atlas
+}
+
+test "a saved game can't play on after the win" {
+  var playthrough = Playthrough(Journal {})
+  while follow_hint(edit playthrough) {}
+  more: List<Entry> = [:move(:juno, :turn_left), :move(:juno, :back), :move(:otis, :back)]
+  reloaded = Playthrough(Journal { entries: playthrough.journal.entries + more })
+  expect reloaded.state == playthrough.state
+}
+
+// In Town school no. 1, Juno starts at (4, 2) facing south, and Otis at (4, 4) facing north.
+test "text that was saved by an earlier version still means the same game" {
+  playthrough = read_back("""
+    \{"scale": "medium", "number": 1, "entries": [
+      \{"move": ["juno", "turn_right"]},
+      \{"move": ["juno", "forward"]},
+      "hint",
+      \{"move": ["otis", "back"]},
+      \{"move": ["otis", \{"go": "west"}]},
+      \{"move": ["otis", "forward"]},
+      "undo",
+      \{"move": ["otis", "turn_left"]}
+    ]}
+    """)
+  (now, past) = (playthrough.state.game.now, playthrough.state.game.past)
+  expect now.pair == Pair { juno: at(3, 2), otis: at(3, 5) }
+  expect (now.juno_facing, now.otis_facing, now.steps, past.size) == (:west, :south, 3, 5)
+  expect playthrough.journal.hints() == 1
+}

@@ -1,0 +1,79 @@
+import json
+import random
+import test_tabs { BrowserTab, css }
+import ../architect/layout { Scale }
+import ../driving { open_game, score, status, whereabouts }
+import ../rules/game { Game, Move }
+import ../rules/pair { Who }
+import ./journal { Journal }
+import ./playthrough { Playthrough, follow_hint }
+import ./words
+
+with test_tabs
+
+const keys: List<(Text, Who, Move)> = [
+  ("w", :juno, :forward), ("a", :juno, :turn_left), ("s", :juno, :back), ("d", :juno, :turn_right),
+  ("up", :otis, :forward), ("left", :otis, :turn_left), ("down", :otis, :back),
+  ("right", :otis, :turn_right),
+]
+
+fn open_saved(journal: Journal) -> BrowserTab {
+  tab = open_game()
+  tab.store(:local, "game", json.encode(journal))
+  tab.reload()
+  tab
+}
+
+fn expect_to_show(tab: BrowserTab, game: Game) {
+  expect whereabouts(tab) == Who.all.map(who => words.whereabouts(game, who))
+  expect score(tab)[0] == game.now.steps.with_noun("step", "steps")
+  expect tab.count(css("header li.found")) == game.school.caches.size - game.now.missing.size
+}
+
+// The page designs the school again in JavaScript, so this also shows that it gets the same one.
+test "a whole game that was saved is still won in the page, in a school of each size" {
+  set_time_limit(120s)
+  var won =
+    Playthrough(Journal { scale: each(Scale.small, Scale.medium, Scale.large), number: 9999 })
+  while follow_hint(edit won) {}
+  tab = open_saved(won.journal)
+  expect_to_show(tab, won.state.game)
+  expect status(tab) == "Juno and Otis have their own eyes back."
+}
+
+test "the page saves every move and Undo of both players, and a reload changes nothing" {
+  set_time_limit(120s)
+  var begun = Playthrough(Journal { scale: :medium }), rng = random.new(1)
+  while begun.state.game.now.missing.size == 4 { follow_hint(edit begun) }
+  tab = open_saved(begun.journal)
+
+  var game = copy begun.state.game, entries = copy begun.journal.entries
+  for _ in 0..2 {
+    for _ in 0..30 {
+      (key, who, move) = keys[rng.below(keys.size)]
+      if rng.chance(0.25) {
+        tab.press("u")
+        game.undo()
+        entries.push(:undo)
+      } else {
+        tab.press(key)
+        if game.play(who, move) is none { entries.push(:move(who, move)) }
+      }
+    }
+
+    expect_to_show(tab, game)
+    expect tab.stored(:local, "game") == json.encode(Journal { scale: :medium, entries })
+    mapped = score(tab)[1]
+    tab.reload()
+    expect_to_show(tab, game)
+    expect score(tab)[1] == mapped
+  }
+
+  // This goes back past both reloads, to before the first piece was found.
+  while game.now.missing.size < 4 {
+    tab.press("u")
+    game.undo()
+  }
+
+  expect_to_show(tab, game)
+}
