@@ -1,5 +1,5 @@
-// Helpers for page tests. They all play the first school, whose south wing is like this. The lab's
-// top left square is (6, 9), Otis starts at (7, 11) facing south, and Juno at (7, 13) facing north.
+// Helpers for page tests. Most play the first school, whose south wing is like this. The lab's top
+// left square is (6, 9), Otis starts at (7, 11) facing south, and Juno at (7, 13) facing north.
 //
 //      6 7 8 9 . . 12  13 . . . . 18
 //     +--w-w---------+-D-w-w------+      w window, D swing door
@@ -9,13 +9,22 @@
 //  12 |# . . . # # . |           2|      1 to 4 stairs and balcony
 //  13 |. J . . . . . | *         3|      * equipment
 //  14 |# . # . . . . | 4 4 4 4 4 4|
+import json
 import test_tabs { BrowserTab, TestColor, css, open_tab, wait }
+import ./play/journal { Journal }
 
 // Few frames, and no easing, keep a long walk quick to test.
 pub fn open_game() -> BrowserTab {
   tab = open_tab("/")
   tab.set_frame_rate(4)
   tab.set_reduced_motion(true)
+  tab
+}
+
+pub fn open_saved(journal: Journal) -> BrowserTab {
+  tab = open_game()
+  tab.store(:local, "game", json.encode(journal))
+  tab.reload()
   tab
 }
 

@@ -2,7 +2,7 @@ import json
 import random
 import test_tabs { BrowserTab, css }
 import ../architect/layout { Scale }
-import ../driving { open_game, score, status, whereabouts }
+import ../driving { open_saved, score, status, whereabouts }
 import ../rules/game { Game, Move }
 import ../rules/pair { Who }
 import ./journal { Journal }
@@ -16,13 +16,6 @@ const keys: List<(Text, Who, Move)> = [
   ("up", :otis, :forward), ("left", :otis, :turn_left), ("down", :otis, :back),
   ("right", :otis, :turn_right),
 ]
-
-fn open_saved(journal: Journal) -> BrowserTab {
-  tab = open_game()
-  tab.store(:local, "game", json.encode(journal))
-  tab.reload()
-  tab
-}
 
 fn expect_to_show(tab: BrowserTab, game: Game) {
   expect whereabouts(tab) == Who.all.map(who => words.whereabouts(game, who))

@@ -1,5 +1,10 @@
 import test_tabs { BrowserTab, TestColor, css, wait }
-import ../driving { climb_to_balcony, is_blue, is_gold, is_orange, open_game, walk_to }
+import ../architect/architect
+import ../driving { climb_to_balcony, is_blue, is_gold, is_orange, open_game, open_saved, walk_to }
+import ../play/journal { Journal }
+import ../rules/pair { Pair }
+import ../rules/search { Search }
+import ../rules/sketches { at }
 
 with test_tabs
 
@@ -72,4 +77,28 @@ test "equipment floats ahead in a gold ring, and a pupil at a dead end looks rou
 
   // The balcony hides most of Otis, so this looks for the end of his name tag.
   expect is_blue(view_color(tab, :otis, -18.0, -42.0))
+}
+
+// A saved game in which the pupils have walked to these squares.
+fn walked_to(take journal: Journal, goal: Pair) -> Journal {
+  school = architect.design(journal.scale, journal.number)
+  search = Search(school.plan, school.start)
+  index = search.visits.find_where(visit => visit.pair == goal) else panic("they can get there")
+  route = search.route_to(index)
+  for i in 1..route.size {
+    who = if route[i].juno == route[i - 1].juno { Who.otis } else { Who.juno }
+    way = route[i - 1].square(who).direction_to(route[i].square(who)) else panic("it's a step")
+    journal.entries.push(:move(who, :go(way)))
+  }
+
+  journal
+}
+
+test "a friend behind a doorpost shows through it" {
+  set_time_limit(120s)
+  tab = open_saved(walked_to(Journal { number: 2 }, Pair { juno: at(9, 7), otis: at(13, 3) }))
+
+  // The post is brown, and Otis's jumper tints it blue.
+  (post, jumper) = (view_color(tab, :otis, -5.0, 80.0), view_color(tab, :otis, -5.0, 8.0))
+  expect post.r > post.b + 40 and jumper.b > jumper.r
 }

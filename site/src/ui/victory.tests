@@ -1,6 +1,5 @@
-import json
 import test_tabs { BrowserTab, css, wait }
-import ../driving { open_game, score, status, whereabouts }
+import ../driving { open_saved, score, status, whereabouts }
 import ../play/journal { Journal }
 import ../play/playthrough { Playthrough }
 import ../rules/hint { hint_for }
@@ -22,10 +21,7 @@ fn open_near_the_end() -> (BrowserTab, Int) {
 
   steps = saved.entries.size
   saved.entries.truncate(last_turn)
-  tab = open_game()
-  tab.store(:local, "game", json.encode(saved))
-  tab.reload()
-  (tab, steps)
+  (open_saved(saved), steps)
 }
 
 fn follow_hint(tab: BrowserTab) {
