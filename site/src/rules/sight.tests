@@ -1,5 +1,10 @@
 import ./sketches { at, sketch }
 
+// Whether the rule lets a line of sight through a side of a square, at this height.
+pub fn lets_sight_through(plan: Plan, square: Square, side: Direction, height: Int) -> Bool {
+  is_open_at(plan, square, side, height, 1)
+}
+
 // Draws the plan with an `o` for each square in sight, and a slash between rows.
 fn seen_from(drawing: Str, x: Int, y: Int) -> Text {
   plan = sketch(drawing)

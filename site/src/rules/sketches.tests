@@ -64,3 +64,8 @@ pub fn plan_with(features: [Feature]) -> Plan {
 
   plan
 }
+
+pub fn unfurnished(take plan: Plan) -> Plan {
+  for square in plan.squares() { plan.edit_tile(square).furniture = none }
+  plan
+}
