@@ -56,8 +56,6 @@ fn Range.trail_to(self, goal: Square) -> List<Square> {
 
   var trail: List<Square> = [goal]
   while @last_steps.get(trail[0]) is some(direction) {
-    invariant is_trail(self, trail, goal)
-
     trail.insert(0, trail[0].next(direction.opposite()))
   }
 

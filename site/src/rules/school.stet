@@ -35,6 +35,7 @@ pub type School {
   claim are_together(@plan, @reunion[@reunion.size - 1])
 
 spec fn can_get(plan: Plan, start: Pair, cache: Cache) -> Bool {
+  opaque
   is_route(plan, cache.route)
     and cache.route[0] == start
     and cache.route[cache.route.size - 1].has(cache.piece.square)
@@ -62,7 +63,8 @@ pub fn School.of(search: Search, rooms: [Room], pieces: [Piece]) -> School? {
     caches.push(cache)
   }
 
-  School { plan: search.plan, rooms, start, caches, reunion: search.route_to(meeting) }
+  reunion = search.route_to(meeting)
+  School { plan: search.plan, rooms, start, caches, reunion }
 }
 
 pub fn School.pieces(self) -> List<Piece> { @caches.map(cache => cache.piece) }

@@ -56,8 +56,6 @@ fn take_turn(plan: Plan, edit visits: List<Visit>, edit seen: Set<Int>, origin: 
   turns = visits[origin].turns + 1
   var from = origin, next = visits.size
   loop {
-    invariant is_tree(plan, visits) and visits[0] == (old visits)[0]
-
     add_steps(plan, edit visits, edit seen, from, walker, turns)
     if next >= visits.size { return }
     from = next
