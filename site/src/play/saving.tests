@@ -11,13 +11,13 @@ import ./words
 
 with test_tabs
 
-const keys: List<(Text, Who, Move)> = [
+pub const keys: List<(Text, Who, Move)> = [
   ("w", :juno, :forward), ("a", :juno, :turn_left), ("s", :juno, :back), ("d", :juno, :turn_right),
   ("up", :otis, :forward), ("left", :otis, :turn_left), ("down", :otis, :back),
   ("right", :otis, :turn_right),
 ]
 
-fn expect_to_show(tab: BrowserTab, game: Game) {
+pub fn expect_to_show(tab: BrowserTab, game: Game) {
   expect whereabouts(tab) == Who.all.map(who => words.whereabouts(game, who))
   expect score(tab)[0] == game.now.steps.with_noun("step", "steps")
   expect tab.count(css("header li.found")) == game.school.caches.size - game.now.missing.size

@@ -1,6 +1,11 @@
 // The game is open in several tabs, which share what's saved.
-import test_tabs
-import ../driving { open_game, score, walk_to, whereabouts }
+import json
+import random
+import test_tabs { css, wait }
+import ../driving { click_square, open_game, open_saved, score, walk_to, whereabouts }
+import ./journal { Entry, Journal }
+import ./playthrough { Playthrough, follow_hint }
+import ./saving { expect_to_show, keys }
 
 with test_tabs
 
@@ -12,4 +17,71 @@ test "a key in a tab that was left open doesn't wipe out the game that was playe
   tab.reload()
   expect score(tab)[0] == "10 steps"
   expect whereabouts(tab) == ["Gym, facing east", "Science lab, facing east"]
+}
+
+test "whichever tab each thing is done in, all of it is saved, and every tab shows it" {
+  set_time_limit(120s)
+  tabs = [open_game(), open_game()]
+  var expected = Playthrough(Journal {}), rng = random.new(each(1, 2))
+  for round in 0..30 {
+    tab = tabs[rng.below(tabs.size)]
+    if round == 15 {
+      number = 1 + rng.below(2)
+      tab.press("n")
+      tab.type("School number", "{number}")
+      tab.click("Start")
+      expected = Playthrough(Journal { number })
+    } else if rng.chance(0.2) and not expected.state.game.past.is_empty() {
+      tab.press("u")
+      expected.record(:undo)
+    } else {
+      (key, who, move) = keys[rng.below(keys.size)]
+      tab.press(key)
+      expected.record(:move(who, move))
+    }
+
+    expect (tab.stored(:local, "game") else json.encode(Journal {}))
+      == json.encode(expected.journal)
+    for either in tabs { expect_to_show(either, expected.state.game) }
+  }
+}
+
+test "a tab that slept through another's moves goes on from them" {
+  tab = open_game()
+  step = Entry.move(:juno, :forward)
+  tab.hide()
+  tab.store(:local, "game", json.encode(Journal { entries: [step] }), is_heard: false)
+  tab.show()
+  tab.press("s")
+  expect tab.stored(:local, "game") == json.encode(Journal { entries: [step, :move(:juno, :back)] })
+}
+
+test "a walk in one tab stops when someone plays in another" {
+  set_time_limit(120s)
+  (walking, tab) = (open_game(), open_game())
+  click_square(walking, 12, 13)
+  wait(400ms)
+  tab.press("u")
+  wait(2s)
+  expect score(walking)[0] == "2 steps" and score(tab)[0] == "2 steps"
+}
+
+test "when one tab goes on to the next school, another stops celebrating" {
+  set_time_limit(120s)
+  var won = Playthrough(Journal {})
+  while follow_hint(edit won) {}
+  tab = open_saved(won.journal)
+  wait(3s)
+  expect tab.is_visible("Swapped back!")
+  tab.store(:local, "game", json.encode(won.journal.sequel()))
+  expect tab.texts(css("hgroup p")) == ["Town school no. 1"] and not tab.is_visible("Swapped back!")
+}
+
+test "an open game outlasts a save that's been erased, or can't be read" {
+  tab = open_game()
+  tab.press("w")
+  tab.store(:local, "game", each(none, some("nonsense")))
+  tab.press("s")
+  tab.reload()
+  expect score(tab)[0] == "2 steps"
 }
