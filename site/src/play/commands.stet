@@ -53,3 +53,10 @@ pub fn start_school(scale: Scale, number: Number) {
   session.begin(Journal { scale, number })
   theater.skip_ahead()
 }
+
+pub fn follow_other_tab(journal: Journal) {
+  controls.stop_walking()
+  session.show(journal)
+  theater.skip_ahead()
+  if dialogs.current == :victory and not session.game.is_won() { dialogs.close() }
+}

@@ -19,6 +19,10 @@ pub fn Journal.title(self) -> Text { "{@scale.title} no. {@number}" }
 
 pub fn Journal.hints(self) -> Int { @entries.count(entry => entry == :hint) }
 
+pub fn Journal.is_in_school_of(self, other: Journal) -> Bool {
+  @scale == other.scale and @number == other.number
+}
+
 // The school to play next, which is a size larger if there is one.
 pub fn Journal.sequel(self) -> Journal {
   if Scale.all.get(Int(@scale) + 1) is some(larger) {

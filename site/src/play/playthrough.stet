@@ -43,6 +43,24 @@ pub fn Playthrough.record(edit self, entry: Entry) -> ignorable Refusal? {
   refusal
 }
 
+// Changes to another journal's game. If that only adds entries, the school isn't designed again.
+pub fn Playthrough.change_to(edit self, journal: Journal) {
+  claim @journal == journal
+
+  known = @journal.entries.size
+  if not journal.is_in_school_of(@journal)
+      or journal.entries.size < known
+      or journal.entries[..known] != @journal.entries {
+    self = Playthrough(journal)
+    return
+  }
+
+  for entry in journal.entries[known..] {
+    _ = @state.apply(entry)
+    @journal.entries.push(entry)
+  }
+}
+
 // A reload gives back the same game, with the same moves to undo, and the same map.
 pub proof fn reload_is_exact(playthrough: Playthrough) {
   claim if Playthrough(playthrough.journal) returns reloaded {

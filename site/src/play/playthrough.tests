@@ -47,6 +47,22 @@ test "a reload gives back the same game and map, all through a long game" {
   expect read_back(json.encode(playthrough.journal)) == playthrough
 }
 
+test "changing to another journal gives the game that loading it would" {
+  var playthrough = Playthrough(Journal {})
+  follow_hint(edit playthrough)
+  (entries, turn) = (copy playthrough.journal.entries, Entry.move(:otis, :turn_left))
+  journal = each(
+    Journal { entries },
+    Journal { entries: entries + [turn, :undo, :move(:juno, :back)] },
+    Journal { entries: entries[..3] },
+    Journal { entries: [turn] + entries },
+    Journal { number: 2, entries },
+    Journal { scale: :medium, entries },
+  )
+  playthrough.change_to(journal)
+  expect playthrough == Playthrough(journal)
+}
+
 test "undoing a whole game leaves the first game, and all of the map" {
   var playthrough = Playthrough(Journal {})
   first = copy playthrough.state

@@ -7,13 +7,27 @@ import ../rules/hint { Hint, hint_for }
 import ../rules/pair { Refusal, Who, has_way }
 import ../rules/range { Range }
 import ../scene/scenery { Cell }
+import ./commands
 import ./journal { Entry, Journal }
 import ./playthrough { Playthrough }
 import ./sounds
 import ./words
 
-// A tab reads this only as it opens, so each tab plays its own game, and the last to move is saved.
-live saved = storage.slot("game", Journal {})
+// Every tab plays the one saved game, or a move in one would wipe out what was done in another.
+live saved = storage.slot("game", Journal {}, on.outside_change: hear_other_tab())
+
+// If the save has been erased or spoiled, the game in this tab is all that's left, so it stays.
+fn hear_other_tab() {
+  if @saved.found is some(journal) { commands.follow_other_tab(journal) }
+}
+
+// A tab that the browser has put to sleep isn't told of what's saved meanwhile.
+task wake_up {
+  loop {
+    await Window.wait_for(["visibilitychange"])
+    @saved.read_again()
+  }
+}
 
 var playthrough = Playthrough(@saved.value)
 pub live journal = @playthrough.journal
@@ -38,11 +52,17 @@ pub fn range_of(who: Who) -> Range {
   if @game.is_won() { Range.nowhere(who) } else { Range(@game.school.plan, @game.now.pair, who) }
 }
 
-pub fn begin(take journal: Journal) {
-  @playthrough = Playthrough(journal)
-  @cells = scenery.build(@game.school)
-  (@walker, @leader, @refused, @hint) = (:juno, none, none, none)
+pub fn begin(journal: Journal) {
+  show(journal)
   @saved.set(@journal)
+}
+
+// Changes to the journal's game, without saving it.
+pub fn show(journal: Journal) {
+  is_same_school = journal.is_in_school_of(@journal)
+  @playthrough.change_to(journal)
+  if not is_same_school { @cells = scenery.build(@game.school) }
+  (@walker, @leader, @refused, @hint) = (@game.now.last_mover, none, none, none)
 }
 
 // Returns false if the move was refused, or the game is over.

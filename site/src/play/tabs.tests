@@ -85,3 +85,13 @@ test "an open game outlasts a save that's been erased, or can't be read" {
   tab.reload()
   expect score(tab)[0] == "2 steps"
 }
+
+test "moves that couldn't be saved outlast a visit to another tab" {
+  tab = open_game()
+  tab.press("w")
+  tab.set_storage_full(true)
+  tab.press("s")
+  tab.hide()
+  tab.show()
+  expect score(tab)[0] == "2 steps"
+}
