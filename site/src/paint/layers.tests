@@ -98,3 +98,9 @@ test "a friend who's out of sight is hidden in the view too" {
     expect look(model, stage, around_eyes).spots_showing < around_eyes.size
   }
 }
+
+test "a friend who's out of sight behind the machine's corner isn't in plain view" {
+  (model, pair) = (model_of(:small, 1), Pair { juno: at(7, 14), otis: at(9, 12) })
+  expect not sight.can_see(model.game.school.plan, pair.juno, pair.otis)
+  expect look(model, stage_for(model, pair), head).spots_showing < head.size * 2 / 3
+}
