@@ -77,22 +77,28 @@ test "a friend who's in sight, but behind a doorpost or the end of a screen, is 
     == Sighting { spots_showing: 0, is_painted: true, is_ghosted: true }
 }
 
-// The rule takes furniture to fill its square, and the models are a little narrower. So the pairs
-// here are those that the building itself hides from each other.
 test "a friend who's out of sight is hidden in the view too" {
   set_time_limit(120s)
   model = model_of(each(Scale.small, Scale.medium, Scale.large), 1)
   (plan, building) = (model.game.school.plan, unfurnished(model.game.school.plan))
   free = plan.squares().filter(square => plan.is_free(square))
-  pairs = free.flat_map(juno => free.map(otis => Pair { juno, otis })).filter(pair => {
+  pairs = free
+    .flat_map(juno => free.map(otis => Pair { juno, otis }))
+    .filter(pair => { not sight.can_see(plan, pair.juno, pair.otis) })
+
+  // Few pairs are hidden by furniture alone, so those are all tried.
+  behind_furniture = pairs.filter(pair => sight.can_see(building, pair.juno, pair.otis))
+  behind_walls = pairs.filter(pair => {
     culling.steps_between(pair.juno, pair.otis) <= 8
       and not sight.can_see(building, pair.juno, pair.otis)
   })
 
+  expect not behind_furniture.is_empty()
+
   // A line that only grazes an edge is blocked, so it's enough that one of these is hidden.
   around_eyes = [(-2.0, 123.0), (2.0, 123.0), (-2.0, 127.0), (2.0, 127.0)]
   var rng = random.new(0)
-  for pair in rng.sample(pairs, 4000) {
+  for pair in behind_furniture + rng.sample(behind_walls, 4000) {
     var stage = stage_for(model, pair)
     stage.juno.lean = 0.0
     expect look(model, stage, around_eyes).spots_showing < around_eyes.size

@@ -40,12 +40,12 @@ test "each side of each square is solid in the picture just where it is to the r
   expect barriers.size == Barrier.all.size
 }
 
-test "furniture that's above a pupil's eyes hides most of its square's width, and no other does" {
+test "furniture that's above a pupil's eyes hides all of its square's width, and no other does" {
   piece = Furniture.all[each(0..Furniture.all.size)]
   faces = furniture.model(piece, Frame(Point {}, 0.0), 0).faces
   for side in Direction.all {
     edge = Frame(Point {}, space.angle_of(side)).moved(0.0, -walls.half, 0.0)
-    for right in [-64.0, 0.0, 64.0] {
+    for right in [-74.5, -64.0, 0.0, 64.0, 74.5] {
       expect hides(faces, edge, right, F64(sight.eye_height)) == (piece.height > sight.eye_height)
     }
   }
