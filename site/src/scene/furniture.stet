@@ -69,20 +69,20 @@ fn flowers(top: Frame, variety: Int) -> List<Face> {
   })
 }
 
-// A box with the same markings on each of its sides.
+// A box with the same markings on each of its sides. It's tall enough to hide a pupil, so it fills
+// its square, as the rule for sight takes it to.
 fn cabinet(
   frame: Frame,
-  size: F64,
   height: F64,
   color: Color,
   markings: fn(Frame) -> List<Face>,
 ) -> List<Face> {
-  block(frame, size, size, height, color)
-    + sides(frame, size, size).flat_map(((side, _)) => markings(side))
+  block(frame, square_size, square_size, height, color)
+    + sides(frame, square_size, square_size).flat_map(((side, _)) => markings(side))
 }
 
 fn piano(frame: Frame, height: F64) -> List<Face> {
-  cabinet(frame, 130.0, height, rgb(0x3b3347), side => {
+  cabinet(frame, height, rgb(0x3b3347), side => {
     sharps = [-5, -4, -2, -1, 0, 2, 3, 5].map(key => F64(key) * 10.0)
     [
       panel(side, -60.0, 60.0, 66.0, 84.0, white),
@@ -92,15 +92,15 @@ fn piano(frame: Frame, height: F64) -> List<Face> {
 }
 
 fn cupboard(frame: Frame, height: F64) -> List<Face> {
-  cabinet(frame, 136.0, height, dark_wood, side => [-1.0, 1.0].flat_map(hand => [
-    panel(side, hand * 2.0, hand * 61.0, 10.0, height - 8.0, wood),
+  cabinet(frame, height, dark_wood, side => [-1.0, 1.0].flat_map(hand => [
+    panel(side, hand * 2.0, hand * 68.0, 10.0, height - 8.0, wood),
     panel(side, hand * 8.0, hand * 12.0, 90.0, 115.0, steel),
   ]))
 }
 
 // The machine that caused all this.
 fn machine(frame: Frame, height: F64) -> List<Face> {
-  cabinet(frame, 136.0, height, rgb(0x6a55b8), side => {
+  cabinet(frame, height, rgb(0x6a55b8), side => {
     eyes = [(-28.0, palette.color_of(:juno)), (28.0, palette.color_of(:otis))].flat_map(
       ((x, color)) => [
         panel(side, x - 20.0, x + 20.0, 118.0, 152.0, white),
