@@ -1,15 +1,15 @@
 import test_tabs { BrowserTab, css, wait }
-import ../driving { open_saved, score, status, whereabouts }
-import ../play/journal { Journal }
+import ../driving { click_square, is_gold, map_color, open_saved, score, status, whereabouts }
+import ../play/journal { Entry, Journal }
 import ../play/playthrough { Playthrough }
 import ../rules/hint { hint_for }
 import ../rules/range { Range }
 
 with test_tabs
 
-// Opens a game that's one hint from its end. Returns the tab, and how many steps the whole game
-// takes.
-fn open_near_the_end() -> (BrowserTab, Int) {
+// Opens a game that's one hint from its end, with Juno at (5, 1) and Otis at (1, 1), and plays any
+// `more` entries. Returns the tab, and how many steps the whole game takes by hints alone.
+fn open_near_the_end(more: [Entry] = []) -> (BrowserTab, Int) {
   var saved = Journal {}, game = Playthrough(saved).state.game, last_turn = 0
   while hint_for(game) is some(hint) {
     last_turn = saved.entries.size
@@ -21,6 +21,7 @@ fn open_near_the_end() -> (BrowserTab, Int) {
 
   steps = saved.entries.size
   saved.entries.truncate(last_turn)
+  saved.entries.extend(more)
   (open_saved(saved), steps)
 }
 
@@ -56,4 +57,17 @@ test "after the end the pupils stay put, but the last step can be undone" {
 
   tab.click("Undo")
   expect status(tab) == "That’s everything! Stand side by side to swap back."
+}
+
+test "a hint's star goes when the game is won some other way" {
+  set_time_limit(120s)
+  west = Entry.move(:juno, :go(:west))
+  (tab, _) = open_near_the_end(more: [west, west, :move(:otis, :go(:south)), west])
+
+  // Juno is at (2, 1) and Otis at (1, 2), so they can meet by (2, 2) or by (1, 1).
+  tab.press("h")
+  expect is_gold(map_color(tab, 2, 2))
+  click_square(tab, 1, 1)
+  expect status(tab) == "Juno and Otis have their own eyes back."
+  expect not is_gold(map_color(tab, 2, 2))
 }
