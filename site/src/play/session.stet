@@ -48,6 +48,9 @@ pub var refused: Refused? = none
 
 pub var hint: Hint? = none
 
+// A hint that's on show can be followed.
+tested claim if @hint is some(given) { range_of(given.who).has(given.square) }
+
 pub fn range_of(who: Who) -> Range {
   if @game.is_won() { Range.nowhere(who) } else { Range(@game.school.plan, @game.now.pair, who) }
 }
