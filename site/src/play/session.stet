@@ -83,7 +83,7 @@ pub fn play(who: Who, move: Move) -> Bool {
     return false
   }
 
-  if @hint is some(given) and not given.holds_after(before.pair, @game.now.pair) { @hint = none }
+  if @hint is some(given) and not given.holds_after(before.pair, @game) { @hint = none }
   announce(who, before)
   true
 }

@@ -6,9 +6,11 @@ import ./search { Search }
 
 pub data Hint { who: Who, square: Square }
 
-// A hint holds until it's been followed, or the pupil who was to watch has moved.
-pub fn Hint.holds_after(self, before: Pair, after: Pair) -> Bool {
-  after.square(@who) != @square and after.square(@who.friend()) == before.square(@who.friend())
+// A hint holds until it's been followed, the pupil who was to watch has moved, or the game is won.
+pub fn Hint.holds_after(self, before: Pair, game: Game) -> Bool {
+  game.now.pair.square(@who) != @square
+    and game.now.pair.square(@who.friend()) == before.square(@who.friend())
+    and not game.is_won()
 }
 
 // The first turn of a shortest way to some equipment, or to each other once it's all been found.
