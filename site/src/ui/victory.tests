@@ -25,6 +25,14 @@ fn open_near_the_end(more: [Entry] = []) -> (BrowserTab, Int) {
   (open_saved(saved), steps)
 }
 
+// Opens a game that's one step from its end, and takes that step.
+fn win_by_hand() -> BrowserTab {
+  (tab, _) = open_near_the_end(more: List.filled(2, Entry.move(:juno, :go(:west))))
+  tab.press("w")
+  expect status(tab) == "Juno and Otis have their own eyes back."
+  tab
+}
+
 fn follow_hint(tab: BrowserTab) {
   tab.press("h")
   tab.press("h")
@@ -70,4 +78,13 @@ test "a hint's star goes when the game is won some other way" {
   click_square(tab, 1, 1)
   expect status(tab) == "Juno and Otis have their own eyes back."
   expect not is_gold(map_color(tab, 2, 2))
+}
+
+test "the score is shown after Help, if that was opened as the game ended" {
+  set_time_limit(120s)
+  tab = win_by_hand()
+  tab.press("?")
+  wait(5s)
+  tab.click("Play")
+  expect tab.is_visible("Swapped back!")
 }
