@@ -1,4 +1,4 @@
-import test_tabs { BrowserTab, css, wait }
+import test_tabs { BrowserTab, css, role, wait }
 import ../driving { click_square, is_gold, map_color, open_saved, score, status, whereabouts }
 import ../play/journal { Entry, Journal }
 import ../play/playthrough { Playthrough }
@@ -87,4 +87,19 @@ test "the score is shown after Help, if that was opened as the game ended" {
   wait(5s)
   tab.click("Play")
   expect tab.is_visible("Swapped back!")
+}
+
+test "a win is celebrated just once, and never over another dialog, however long that's open" {
+  set_time_limit(120s)
+  (key, time_open) = (each("?", "n"), each(1s, 10s))
+  tab = win_by_hand()
+  tab.press(key)
+  wait(time_open)
+  expect tab.count(role(:dialog)) == 1 and not tab.is_visible("Swapped back!")
+  tab.press("escape")
+  wait(3s)
+  expect tab.is_visible("Swapped back!")
+  tab.click("Stay here")
+  wait(10s)
+  expect tab.count(role(:dialog)) == 0
 }
