@@ -18,5 +18,6 @@ task celebrate {
   run while session.game.is_won()
 
   await sleep(2500ms)
-  if @current is none { open(:victory) }
+  await until @current is none
+  open(:victory)
 }
