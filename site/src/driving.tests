@@ -32,6 +32,13 @@ pub fn status(tab: BrowserTab) -> Text { tab.texts(css(".status-bar [role=status
 pub fn score(tab: BrowserTab) -> List<Text> { tab.texts(css(".score span")) }
 pub fn whereabouts(tab: BrowserTab) -> List<Text> { tab.texts(css(".whereabouts")) }
 
+// Holds a key down until the keyboard has repeated it so many times.
+pub fn hold(tab: BrowserTab, key: Str, repeats: Int) {
+  tab.key_down(key)
+  for _ in 0..repeats { tab.key_repeat(key) }
+  tab.key_up(key)
+}
+
 // The map fits 18 by 14 squares in the middle of its canvas, with a margin of 8 pixels.
 fn place_on_map(tab: BrowserTab, x: F64, y: F64) -> (F64, F64) {
   box = tab.bounding_box(css(".map canvas"))

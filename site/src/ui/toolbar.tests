@@ -1,6 +1,6 @@
 import test_tabs { css, wait }
 import ../driving {
-  click_square, climb_to_balcony, is_orange, map_color, open_game, score, status, walk_to,
+  click_square, climb_to_balcony, hold, is_orange, map_color, open_game, score, status, walk_to,
   whereabouts,
 }
 
@@ -120,4 +120,11 @@ test "a walk stops when the watcher moves and loses sight of its way" {
   expect whereabouts(tab)[0].starts_with("Gym")
     and status(tab).starts_with("Otis can’t see that square")
   expect is_orange(map_color(tab, 12.71, 10))
+}
+
+test "holding H gives one hint, and doesn't go on to play the game" {
+  tab = open_game()
+  hold(tab, "h", repeats: 10)
+  wait(1s)
+  expect status(tab).starts_with("Hint:") and score(tab)[0] == "0 steps"
 }
