@@ -1,4 +1,4 @@
-import test_tabs { css, wait }
+import test_tabs { css, role, wait }
 import ../driving {
   click_square, climb_to_balcony, hold, is_orange, map_color, open_game, score, status, walk_to,
   whereabouts,
@@ -127,4 +127,16 @@ test "holding H gives one hint, and doesn't go on to play the game" {
   hold(tab, "h", repeats: 10)
   wait(1s)
   expect status(tab).starts_with("Hint:") and score(tab)[0] == "0 steps"
+}
+
+test "of all the commands, only Undo goes on while its key is held" {
+  set_time_limit(120s)
+  order = Order.all[each(0..Order.all.size)]
+  tab = open_game()
+  for _ in 0..3 { tab.press("d") }
+  tab.key_down(order.keys)
+  before = (tab.stored(:local, "game"), tab.stored(:local, "muted"), tab.count(role(:dialog)))
+  tab.key_repeat(order.keys)
+  after = (tab.stored(:local, "game"), tab.stored(:local, "muted"), tab.count(role(:dialog)))
+  expect (after != before) == (order == :undo)
 }
