@@ -20,7 +20,8 @@ view Page() {
 
   fn hear(event: KeyEvent) {
     if controls.press(event) { return }
-    if @listener.press(event, commands.keyed) is some(order) { commands.carry_out(order) }
+    order = @listener.press(event, commands.keyed) else return
+    if order.repeats or not event.repeat { commands.carry_out(order) }
   }
 
   <main class="game dark" on.keydown={hear(event)} on.keyup={controls.release(event)}>

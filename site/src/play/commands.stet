@@ -9,12 +9,13 @@ import ./session
 import ./sounds
 import ./theater
 
-pub table Order | label: Str   | keys: Str | icon: icons.Drawing {
-  undo          | "Undo"       | "u"       | icons.undo_2
-  hint          | "Hint"       | "h"       | icons.lightbulb
-  new_school    | "New school" | "n"       | icons.school
-  mute          | "Mute"       | "m"       | icons.volume_2
-  help          | "Help"       | "?"       | icons.circle_question_mark
+// An order that `repeats` is carried out again and again while its key is held.
+pub table Order | label: Str   | keys: Str | repeats: Bool | icon: icons.Drawing {
+  undo          | "Undo"       | "u"       | true | icons.undo_2
+  hint          | "Hint"       | "h"       | false | icons.lightbulb
+  new_school    | "New school" | "n"       | false | icons.school
+  mute          | "Mute"       | "m"       | false | icons.volume_2
+  help          | "Help"       | "?"       | false | icons.circle_question_mark
 }
 
 pub const keyed: List<Command<Order>> = [Command { id: Order.undo, label: "Undo", keys: "mod+z" }]
