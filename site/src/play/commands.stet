@@ -11,11 +11,11 @@ import ./theater
 
 // An order that `repeats` is carried out again and again while its key is held.
 pub table Order | label: Str   | keys: Str | repeats: Bool | icon: icons.Drawing {
-  undo          | "Undo"       | "u"       | true | icons.undo_2
-  hint          | "Hint"       | "h"       | false | icons.lightbulb
-  new_school    | "New school" | "n"       | false | icons.school
-  mute          | "Mute"       | "m"       | false | icons.volume_2
-  help          | "Help"       | "?"       | false | icons.circle_question_mark
+  undo          | "Undo"       | "u"       | true          | icons.undo_2
+  hint          | "Hint"       | "h"       | false         | icons.lightbulb
+  new_school    | "New school" | "n"       | false         | icons.school
+  mute          | "Mute"       | "m"       | false         | icons.volume_2
+  help          | "Help"       | "?"       | false         | icons.circle_question_mark
 }
 
 pub const keyed: List<Command<Order>> = [Command { id: Order.undo, label: "Undo", keys: "mod+z" }]
