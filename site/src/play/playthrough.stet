@@ -2,9 +2,9 @@
 import ../architect/architect
 import ../architect/layout { Scale }
 import ../rules/atlas { Atlas }
-import ../rules/game { Game }
+import ../rules/game { Game, is_win }
 import ../rules/grid { Square }
-import ../rules/pair { Refusal }
+import ../rules/pair { Refusal, is_allowed }
 import ./journal { Entry, Journal, Number }
 
 pub data State { game: Game, atlas: Atlas }
@@ -29,9 +29,26 @@ pub fn Playthrough.new(take journal: Journal) -> Playthrough {
 
 // Does what the entry says and records it, or says why it can't be done.
 pub fn Playthrough.record(edit self, entry: Entry) -> ignorable Refusal? {
+  spec before = old @state.game
+  spec plan = before.school.plan
   claim if result is none { @journal.entries == old @journal.entries + [entry] }
   claim if result is not none { identical(self, old self) }
   claim @journal.scale == old @journal.scale and @journal.number == old @journal.number
+
+  // Every move and Undo in the page comes through here, so the brief's rules have to hold here too.
+  claim if entry is :move(who, move) and move.heading(before.now.facing(who)) is some(direction) {
+    (result is none)
+        == (is_allowed(plan, before.now.pair, who, direction) and not is_win(plan, before.now))
+      and if result is none {
+        @state.game.now.pair == before.now.pair.stepped(who, direction)
+      }
+  }
+
+  claim match entry {
+    :move(_, _) => if result is none { @state.game.past == before.past + [before.now] }
+    :undo => before.past.is_empty() or @state.game.past + [@state.game.now] == before.past
+    :hint => identical(@state.game, before)
+  }
 
   // Not even Undo rubs out the map.
   claim every square: Square {
