@@ -121,6 +121,11 @@ pub fn Game.play(edit self, who: Who, move: Move) -> Refusal? {
     }
   }
 
+  // The reason for a refusal is passed on as it is.
+  claim if not is_win(@school.plan, before) and heading is some(direction) {
+    result == pair.refusal(@school.plan, before.pair, who, direction)
+  }
+
   claim if result is not none { identical(self, old self) }
   claim if result is none { @past == old @past + [before] }
   claim if result is none and heading is some(direction) {
