@@ -45,8 +45,7 @@ pub fn release(event: KeyEvent) {
 pub fn nudge(who: Who, move: Move) -> ignorable Bool {
   follow.stop_for(who)
   keep_walking.stop_for(who)
-  session.choose_walker(who)
-  session.play(who, move)
+  session.play(who, move, chooses: true)
 }
 
 // A click on a pupil chooses them, and a click anywhere else sends the chosen one there.
@@ -63,7 +62,6 @@ pub fn choose_square(square: Square) {
 
 pub fn send(who: Who, square: Square) {
   @held.swap_remove(who)
-  session.choose_walker(who)
   follow(who, session.range_of(who).steps_to(square))
 }
 
@@ -84,8 +82,8 @@ action keep_walking(who: Who) {
 action follow(who: Who, steps: List<Direction>) {
   restart if running for who
 
-  for direction in steps {
-    if not session.play(who, :go(direction)) { return }
+  for i, direction in steps {
+    if not session.play(who, :go(direction), chooses: i == 0) { return }
     await sleep(stride_time)
   }
 

@@ -4,16 +4,35 @@ import json { Json }
 import ../architect/layout { Scale }
 import ../rules/game { Move }
 import ../rules/pair { Who }
+import ./attention { Attention }
 
 pub const highest_number = 9999
 
 pub type Number = Int where 1 <= it <= highest_number, "Choose a number from 1 to 9999."
 pub type Entry = move(who: Who, move: Move) | undo | hint
 
-pub data Journal { scale: Scale = :small, number: Number = 1, entries: List<Entry> = [] }
+// Attention is kept apart from the entries, so that a tab that still has an earlier version of the
+// page can read them, and doesn't save its own game over this one.
+pub data Journal {
+  scale: Scale = :small,
+  number: Number = 1,
+  entries: List<Entry> = [],
+  // The attention just before each move that can still be undone, with the latest last. Earlier
+  // versions didn't save this, so the first moves may have none.
+  before_moves: List<Attention> = [],
+  // What the last entry brought back, if it undid such a move.
+  restored: Attention? = none,
+}
 
 pub Entry is Json
 pub Journal is Json
+
+// `attention` is as it was just before the players did what the entry says.
+pub fn Journal.add(edit self, entry: Entry, attention: Attention) {
+  @entries.push(entry)
+  @restored = if entry == :undo { @before_moves.pop() } else { none }
+  if entry is :move(_, _) { @before_moves.push(attention) }
+}
 
 pub fn Journal.title(self) -> Text { "{@scale.title} no. {@number}" }
 

@@ -2,9 +2,10 @@
 import ../architect/architect
 import ../architect/layout { Scale }
 import ../rules/atlas { Atlas }
-import ../rules/game { Game, is_win }
+import ../rules/game { Game, Move, is_win }
 import ../rules/grid { Square }
-import ../rules/pair { Refusal, is_allowed }
+import ../rules/pair { Refusal, Who, is_allowed }
+import ./attention { Attention }
 import ./journal { Entry, Journal, Number }
 
 pub data State { game: Game, atlas: Atlas }
@@ -28,7 +29,7 @@ pub fn Playthrough.new(take journal: Journal) -> Playthrough {
 }
 
 // Does what the entry says and records it, or says why it can't be done.
-pub fn Playthrough.record(edit self, entry: Entry) -> ignorable Refusal? {
+pub fn Playthrough.record(edit self, entry: Entry, attention: Attention) -> ignorable Refusal? {
   spec before = old @state.game
   spec plan = before.school.plan
   claim if result is none { @journal.entries == old @journal.entries + [entry] }
@@ -50,13 +51,27 @@ pub fn Playthrough.record(edit self, entry: Entry) -> ignorable Refusal? {
     :hint => identical(@state.game, before)
   }
 
+  // Each Undo brings back the attention of the latest move that's left, however many came between.
+  spec kept = old @journal.before_moves
+  claim if result is none {
+    match entry {
+      :move(_, _) => @journal.before_moves == kept + [attention]
+      :undo => @journal.before_moves == kept[..max(0, kept.size - 1)]
+      :hint => @journal.before_moves == kept
+    }
+  }
+
+  claim if result is none {
+    @journal.restored == if entry == :undo { kept.last() } else { none }
+  }
+
   // Not even Undo rubs out the map.
   claim every square: Square {
     if (old @state.atlas).has(square) { @state.atlas.has(square) }
   }
 
   refusal = @state.apply(entry)
-  if refusal is none { @journal.entries.push(entry) }
+  if refusal is none { @journal.add(entry, attention) }
   refusal
 }
 
@@ -76,6 +91,8 @@ pub fn Playthrough.change_to(edit self, journal: Journal) {
     _ = @state.apply(entry)
     @journal.entries.push(entry)
   }
+
+  (@journal.before_moves, @journal.restored) = (journal.before_moves, journal.restored)
 }
 
 // A reload gives back the same game, with the same moves to undo, and the same map.
@@ -83,6 +100,35 @@ pub proof fn reload_is_exact(playthrough: Playthrough) {
   claim if Playthrough(playthrough.journal) returns reloaded {
     identical(reloaded.state, playthrough.state)
   }
+}
+
+// A move and then Undo leaves both pupils, and where each is looking, as they were before it.
+pub proof fn undo_brings_back_the_views(
+  playthrough: Playthrough,
+  who: Who,
+  move: Move,
+  before: Attention,
+  meanwhile: Attention,
+) {
+  claim if after_undoing(playthrough, who, move, before, meanwhile) is some(undone) {
+    undone.state.game.now == playthrough.state.game.now
+      and undone.journal.restored == before
+      and undone.journal.before_moves == playthrough.journal.before_moves
+  }
+}
+
+// This is none if the move is refused.
+fn after_undoing(
+  playthrough: Playthrough,
+  who: Who,
+  move: Move,
+  before: Attention,
+  meanwhile: Attention,
+) -> Playthrough? {
+  var changed = copy playthrough
+  if changed.record(:move(who, move), before) is not none { return none }
+  changed.record(:undo, meanwhile)
+  changed
 }
 
 fn State.apply(edit self, entry: Entry) -> Refusal? {

@@ -15,9 +15,9 @@ fn read_back(text: Str) -> Playthrough {
 pub fn follow_hint(edit playthrough: Playthrough) -> ignorable Bool {
   game = copy playthrough.state.game
   hint = hint_for(game) else return false
-  playthrough.record(:hint)
+  playthrough.record(:hint, Attention.on(hint.who))
   for direction in Range(game.school.plan, game.now.pair, hint.who).steps_to(hint.square) {
-    expect playthrough.record(:move(hint.who, :go(direction))) is none
+    expect playthrough.record(:move(hint.who, :go(direction)), Attention.on(hint.who)) is none
   }
 
   true
@@ -26,6 +26,10 @@ pub fn follow_hint(edit playthrough: Playthrough) -> ignorable Bool {
 fn any_entry(edit rng: Rng) -> Entry {
   moves = [Move.turn_left, :turn_right, :forward, :back, :go(Direction.all[rng.below(4)])]
   if rng.chance(0.25) { :undo } else { :move(Who.all[rng.below(2)], moves[rng.below(5)]) }
+}
+
+fn any_attention(edit rng: Rng) -> Attention {
+  Attention { walker: Who.all[rng.below(2)], leader: Who.all.get(rng.below(3)) }
 }
 
 test "a journal reads back as it was written" (journal: Journal) {
@@ -37,7 +41,10 @@ test "a reload gives back the same game and map, all through a long game" {
   scale = each(Scale.small, Scale.medium, Scale.large)
   var playthrough = Playthrough(Journal { scale, number: 3 }), rng = random.new(Int(scale))
   for _ in 0..6 {
-    for _ in 0..100 { playthrough.record(any_entry(edit rng)) }
+    for _ in 0..100 {
+      playthrough.record(any_entry(edit rng), any_attention(edit rng))
+    }
+
     for _ in 0..3 { follow_hint(edit playthrough) }
     expect read_back(json.encode(playthrough.journal)) == playthrough
   }
@@ -54,6 +61,7 @@ test "changing to another journal gives the game that loading it would" {
   journal = each(
     Journal { entries },
     Journal { entries: entries + [turn, :undo, :move(:juno, :back)] },
+    Journal { entries: entries + [:undo], restored: Attention.on(:otis) },
     Journal { entries: entries[..3] },
     Journal { entries: [turn] + entries },
     Journal { number: 2, entries },
@@ -68,7 +76,7 @@ test "undoing a whole game leaves the first game, and all of the map" {
   first = copy playthrough.state
   while follow_hint(edit playthrough) {}
   last = copy playthrough.state
-  for _ in last.game.past { playthrough.record(:undo) }
+  for _ in last.game.past { playthrough.record(:undo, Attention.on(:juno)) }
   expect playthrough.state == State { game: first.game, atlas: last.atlas }
   expect first.atlas != last.atlas
 }
@@ -99,4 +107,5 @@ test "text that was saved by an earlier version still means the same game" {
   expect now.pair == Pair { juno: at(3, 2), otis: at(3, 5) }
   expect (now.juno_facing, now.otis_facing, now.steps, past.size) == (:west, :south, 3, 5)
   expect playthrough.journal.hints() == 1
+  expect playthrough.journal.before_moves.is_empty() and playthrough.journal.restored is none
 }

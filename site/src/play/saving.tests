@@ -23,6 +23,18 @@ pub fn expect_to_show(tab: BrowserTab, game: Game) {
   expect tab.count(css("header li.found")) == game.school.caches.size - game.now.missing.size
 }
 
+pub fn saved_in(tab: BrowserTab) -> Journal {
+  text = tab.stored(:local, "game") else return Journal {}
+  json.try_decode<Journal>(text) else panic("the page's own save can be read")
+}
+
+// Every move that can be undone has its attention saved. undo.tests checks that it's the right one.
+pub fn expect_saved(tab: BrowserTab, expected: Journal, game: Game) {
+  saved = saved_in(tab)
+  expect saved.is_in_school_of(expected) and saved.entries == expected.entries
+  expect saved.before_moves.size == game.past.size
+}
+
 // The page designs the school again in JavaScript, so this also shows that it gets the same one.
 test "a whole game that was saved is still won in the page, in a school of each size" {
   set_time_limit(120s)
@@ -55,7 +67,7 @@ test "the page saves every move and Undo of both players, and a reload changes n
     }
 
     expect_to_show(tab, game)
-    expect tab.stored(:local, "game") == json.encode(Journal { scale: :medium, entries })
+    expect_saved(tab, Journal { scale: :medium, entries }, game)
     mapped = score(tab)[1]
     tab.reload()
     expect_to_show(tab, game)

@@ -7,6 +7,7 @@ import ../rules/hint { Hint, hint_for }
 import ../rules/pair { Refusal, Who, has_way }
 import ../rules/range { Range }
 import ../scene/scenery { Cell }
+import ./attention { Attention }
 import ./commands
 import ./journal { Entry, Journal }
 import ./playthrough { Playthrough }
@@ -35,12 +36,14 @@ pub live game = @playthrough.state.game
 pub live atlas = @playthrough.state.atlas
 pub var cells: List<Cell> = scenery.build(@game.school)
 
-// The pupil whose range the map shows, and whom a click on it moves.
-pub var walker: Who = @game.now.last_mover
+var attention = attention_on_opening()
+pub live walker = @attention.walker
+pub live leader = @attention.leader
 
-// The pupil who looks where they're going. There's none while both are on the move, since each then
-// has to watch the other.
-pub var leader: Who? = none
+// The pupils watch each other, unless the last thing that was saved is an Undo that says otherwise.
+fn attention_on_opening() -> Attention {
+  @journal.restored else Attention { walker: @game.now.last_mover }
+}
 
 // The square that a pupil has just been refused, until the next move.
 pub data Refused { square: Square, reason: Text }
@@ -65,19 +68,23 @@ pub fn show(journal: Journal) {
   is_same_school = journal.is_in_school_of(@journal)
   @playthrough.change_to(journal)
   if not is_same_school { @cells = scenery.build(@game.school) }
-  (@walker, @leader, @refused, @hint) = (@game.now.last_mover, none, none, none)
+  (@attention, @refused, @hint) = (attention_on_opening(), none, none)
 }
 
-// Returns false if the move was refused, or the game is over.
-pub fn play(who: Who, move: Move) -> Bool {
+// Returns false if the move was refused, or the game is over. A key or a click `chooses` the pupil
+// that it moves, and Undo takes that back with the move. The later steps of a walk don't choose.
+pub fn play(who: Who, move: Move, chooses: Bool = false) -> Bool {
+  attention_before = copy @attention
+  if chooses { choose_walker(who) }
+
   // The rules would refuse this too, but a key that's pressed after the end shouldn't get a bump.
   if @game.is_won() { return false }
   @refused = none
-  @leader = if bustle.running_for(who.friend()) { none } else { who }
+  @attention.leader = if bustle.running_for(who.friend()) { none } else { who }
   bustle(who)
 
   before = @game.now
-  if record(:move(who, move)) is some(refusal) {
+  if record(:move(who, move), attention_before) is some(refusal) {
     direction = move.heading(before.facing(who)) else panic("only a step is refused")
     refuse(before.pair.square(who).next(direction), words.explain(@game, who, direction, refusal))
     return false
@@ -105,19 +112,19 @@ fn announce(who: Who, before: Scene) {
 
 // The map keeps what's been seen, since the players can't unsee it either.
 pub fn undo() {
-  choose_walker(@game.now.last_mover)
-  record(:undo)
-  @hint = none
+  mover = @game.now.last_mover
+  record(:undo, @attention)
+  (@attention, @refused, @hint) = (@journal.restored else Attention.on(mover), none, none)
 }
 
 pub fn ask_for_hint() {
   @hint = hint_for(@game)
   choose_walker(@hint?.who else return)
-  record(:hint)
+  record(:hint, @attention)
 }
 
-fn record(entry: Entry) -> ignorable Refusal? {
-  refusal = @playthrough.record(entry)
+fn record(entry: Entry, before: Attention) -> ignorable Refusal? {
+  refusal = @playthrough.record(entry, before)
   if refusal is none { @saved.set(@journal) }
   refusal
 }
@@ -128,15 +135,14 @@ pub fn refuse(square: Square, reason: Str) {
 }
 
 pub fn choose_walker(who: Who) {
-  @walker = who
-  @leader = who
+  @attention = Attention.on(who)
   @refused = none
 }
 
 // A pupil who has ended up with their nose to a wall looks round at their friend instead.
 pub fn look_away_from_wall(who: Who) {
   is_at_dead_end = not has_way(@game.school.plan, @game.now.pair.square(who), @game.now.facing(who))
-  if @leader == who and is_at_dead_end { @leader = none }
+  if @leader == who and is_at_dead_end { @attention.leader = none }
 }
 
 // This runs for a moment after each of a pupil's moves.

@@ -3,9 +3,10 @@ import json
 import random
 import test_tabs { css, wait }
 import ../driving { click_square, open_game, open_saved, score, walk_to, whereabouts }
+import ./attention { Attention }
 import ./journal { Entry, Journal }
 import ./playthrough { Playthrough, follow_hint }
-import ./saving { expect_to_show, keys }
+import ./saving { expect_saved, expect_to_show, keys }
 
 with test_tabs
 
@@ -33,15 +34,14 @@ test "whichever tab each thing is done in, all of it is saved, and every tab sho
       expected = Playthrough(Journal { number })
     } else if rng.chance(0.2) and not expected.state.game.past.is_empty() {
       tab.press("u")
-      expected.record(:undo)
+      expected.record(:undo, Attention.on(:juno))
     } else {
       (key, who, move) = keys[rng.below(keys.size)]
       tab.press(key)
-      expected.record(:move(who, move))
+      expected.record(:move(who, move), Attention.on(who))
     }
 
-    expect (tab.stored(:local, "game") else json.encode(Journal {}))
-      == json.encode(expected.journal)
+    expect_saved(tab, expected.journal, expected.state.game)
     for either in tabs { expect_to_show(either, expected.state.game) }
   }
 }
@@ -53,7 +53,10 @@ test "a tab that slept through another's moves goes on from them" {
   tab.store(:local, "game", json.encode(Journal { entries: [step] }), is_heard: false)
   tab.show()
   tab.press("s")
-  expect tab.stored(:local, "game") == json.encode(Journal { entries: [step, :move(:juno, :back)] })
+  expect tab.stored(:local, "game") == json.encode(Journal {
+    entries: [step, :move(:juno, :back)],
+    before_moves: [Attention { walker: :juno }],
+  })
 }
 
 test "a walk in one tab stops when someone plays in another" {

@@ -1,11 +1,12 @@
 // Undo brings back what the players were looking at.
-import json
 import random { Rng }
 import test_tabs { BrowserTab, TestColor, css, wait }
-import ../driving { click_square, is_orange, map_color, open_game, whereabouts }
+import ../driving {
+  click_square, is_blue, is_orange, map_color, open_game, status, walk_to, whereabouts,
+}
 import ../rules/pair { Who }
-import ./journal { Journal }
-import ./saving { keys }
+import ../ui/pane { view_color }
+import ./saving { keys, saved_in }
 
 with test_tabs
 
@@ -25,8 +26,18 @@ fn picture_of(tab: BrowserTab) -> Picture {
   Picture { walking: tab.texts(css(".pad.walking strong")), whereabouts: whereabouts(tab), views }
 }
 
-// Presses the keys, with a pause after each.
+// The pupils whose eyes have their friend's jumper in the middle of the view. From the front, the
+// very middle is a tie, and from the side a jumper is narrow, so this tries two spots.
+fn watchers(tab: BrowserTab) -> List<Who> {
+  Who.all.filter(who => {
+    colors = [0.0, 7.0].map(right => view_color(tab, who.friend(), right, 10.0))
+    if who == :juno { colors.any(is_blue) } else { colors.any(is_orange) }
+  })
+}
+
+// Presses the keys, with a pause before and after each.
 fn after(tab: BrowserTab, presses: [Str]) -> Picture {
+  wait(2s)
   for key in presses {
     tab.press(key)
     wait(2s)
@@ -40,14 +51,81 @@ test "undoing the friend's turn brings back the views, the walker and her dots" 
   before = after(tab, ["d"])
   expect before.walking == ["Juno"] and before.whereabouts[0] == "Science lab, facing east"
   expect after(tab, ["left", "u"]) == before
-  expect is_orange(map_color(tab, 9, 13))
+  expect is_orange(map_color(tab, 9, 13)) and watchers(tab) == [:otis]
 }
 
-fn moves_made(tab: BrowserTab) -> Int {
-  text = tab.stored(:local, "game") else return 0
-  journal = json.try_decode<Journal>(text) else panic("the page's own save can be read")
-  journal.entries.count(entry => entry is :move(_, _))
+test "undoing the first move brings back the views that the school opened with" {
+  tab = open_game()
+  opening = after(tab, [])
+  expect after(tab, ["left", "u"]) == opening
+  expect opening.walking == ["Juno"] and watchers(tab) == [:juno, :otis]
 }
+
+test "undoing a walk goes back to before the click, by way of the look round at its end" {
+  set_time_limit(120s)
+  tab = open_game()
+  unchosen = after(tab, ["d"])
+  walk_to(tab, 7, 11)
+  chosen = picture_of(tab)
+  walk_to(tab, 7, 9)
+  at_window = picture_of(tab)
+  expect after(tab, ["d", "u"]) == at_window
+  expect at_window.walking == ["Otis"] and watchers(tab) == [:juno, :otis]
+
+  expect after(tab, ["u", "u"]) == chosen and chosen.views != unchosen.views
+  expect chosen.walking == ["Otis"] and chosen.whereabouts[1] == "Science lab, facing south"
+  expect is_blue(map_color(tab, 6.71, 11))
+}
+
+test "Undo brings the views back after a reload, and they outlast another" {
+  tab = open_game()
+  before = after(tab, ["d"])
+  _ = after(tab, ["left"])
+  tab.reload()
+  expect after(tab, ["u"]) == before
+  tab.reload()
+  expect after(tab, []) == before
+}
+
+test "Undo in a second tab brings the views back in both" {
+  set_time_limit(120s)
+  first = open_game()
+  before = after(first, ["d"])
+  _ = after(first, ["left"])
+  expect after(open_game(), ["u"]) == before
+  expect picture_of(first) == before
+}
+
+test "a choice, a refusal and a hint take no Undo, which brings back no message or star" {
+  set_time_limit(120s)
+  tab = open_game()
+  opening = (after(tab, []), status(tab))
+  _ = after(tab, ["w"])
+  walk_to(tab, 7, 11)
+  before = after(tab, ["h", "up"])
+  expect status(tab) == "Juno is in Otis’s way."
+  expect after(tab, ["a", "u"]) == before
+  expect status(tab) == "Juno is watching. Otis can walk to any dot."
+  expect (after(tab, ["u"]), status(tab)) == opening
+}
+
+// The text is what the page saved after D and the left arrow, before it kept attention.
+test "undoing a move that an earlier version saved chooses the pupil who made it" {
+  set_time_limit(120s)
+  tab = open_game()
+  moves = `[{"move":["juno","turn_right"]},{"move":["otis","turn_left"]}]`
+  tab.store(:local, "game", `{"scale":"small","number":1,"entries":` + moves + "}")
+  tab.reload()
+  expect whereabouts(tab) == ["Science lab, facing east", "Science lab, facing east"]
+  expect after(tab, []).walking == ["Otis"] and watchers(tab) == [:juno, :otis]
+
+  undone = after(tab, ["u"])
+  expect undone.walking == ["Otis"] and undone.whereabouts[1] == "Science lab, facing south"
+  expect after(tab, ["d", "u"]) == undone
+  expect after(tab, ["u"]).walking == ["Juno"]
+}
+
+fn moves_made(tab: BrowserTab) -> Int { saved_in(tab).entries.count(entry => entry is :move(_, _)) }
 
 // If the deed makes a move, this keeps the picture from just before it, and returns true.
 fn watch(tab: BrowserTab, edit pictures: List<Picture>, deed: fn()) -> ignorable Bool {

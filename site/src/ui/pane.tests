@@ -9,7 +9,7 @@ import ../rules/sketches { at }
 with test_tabs
 
 // The color at so many pixels from the middle of a pupil's view.
-fn view_color(tab: BrowserTab, who: Who, right: F64, down: F64) -> TestColor {
+pub fn view_color(tab: BrowserTab, who: Who, right: F64, down: F64) -> TestColor {
   wait(2s)
   canvas = css(".pane.{who.name} canvas")
   box = tab.bounding_box(canvas)
