@@ -5,6 +5,7 @@ import ../rules/grid { Direction }
 import ../rules/hint { hint_for }
 import ../rules/pair { Pair, Who }
 import ../rules/range { Range }
+import ../rules/search { Search }
 import ../rules/sketches { at }
 
 fn read_back(text: Str) -> Playthrough {
@@ -21,6 +22,32 @@ pub fn follow_hint(edit playthrough: Playthrough) -> ignorable Bool {
   }
 
   true
+}
+
+// Makes a trip from the start to each square that has anything new to map, and undoes it.
+pub fn explore(edit playthrough: Playthrough) {
+  school = copy playthrough.state.game.school
+  search = Search(school.plan, school.start)
+  var tried = Set<Square>()
+  for index, visit in search.visits {
+    if tried.has(visit.pair.juno) and tried.has(visit.pair.otis) { continue }
+    for who in Who.all { tried.add(visit.pair.square(who)) }
+    view = Atlas(school.plan, visit.pair)
+    if school.plan.squares().all(it => playthrough.state.atlas.has(it) or not view.has(it)) { continue }
+
+    moves = moves_along(search.route_to(index))
+    for entry in moves + List.filled(moves.size, Entry.undo) {
+      expect playthrough.record(entry, Attention.on(:juno)) is none
+    }
+  }
+}
+
+pub fn moves_along(route: [Pair]) -> List<Entry> {
+  List.filled_by(route.size - 1, i => {
+    who = if route[i].juno == route[i + 1].juno { Who.otis } else { Who.juno }
+    way = route[i].square(who).direction_to(route[i + 1].square(who)) else panic("it's a step")
+    Entry.move(who, :go(way))
+  })
 }
 
 fn any_entry(edit rng: Rng) -> Entry {

@@ -1,8 +1,10 @@
-import test_tabs { BrowserTab, TestColor, wait }
+import test_tabs { BrowserTab, TestColor, css, wait }
 import ../driving {
   brightness, click_square, climb_to_balcony, is_blue, is_gold, is_orange, map_color, open_game,
-  point_at_square, score, status, walk_to,
+  open_saved, point_at_square, score, status, walk_to,
 }
+import ../play/journal { Journal }
+import ../play/playthrough { Playthrough, explore, follow_hint }
 
 with test_tabs
 
@@ -66,6 +68,17 @@ test "the share that's mapped is the share of squares that are drawn" {
   }
 
   expect score(tab)[1] == "{100 * drawn / (18 * 14)}% mapped"
+}
+
+test "a map that lacks only a square that can't be mapped says 100%, in the closing dialog too" {
+  set_time_limit(120s)
+  var thorough = Playthrough(Journal { number: 106 })
+  explore(edit thorough)
+  while follow_hint(edit thorough) {}
+  tab = open_saved(thorough.journal)
+  expect map_color(tab, 15, 12) == unmapped and score(tab)[1] == "100% mapped"
+  wait(3s)
+  expect tab.texts(css("dd"))[1] == "100%"
 }
 
 test "equipment is on the map from when it's seen until it's picked up, and a hint is a star" {

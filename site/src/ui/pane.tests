@@ -2,6 +2,7 @@ import test_tabs { BrowserTab, TestColor, css, wait }
 import ../architect/architect
 import ../driving { climb_to_balcony, is_blue, is_gold, is_orange, open_game, open_saved, walk_to }
 import ../play/journal { Journal }
+import ../play/playthrough { moves_along }
 import ../rules/pair { Pair }
 import ../rules/search { Search }
 import ../rules/sketches { at }
@@ -84,13 +85,7 @@ fn walked_to(take journal: Journal, goal: Pair) -> Journal {
   school = architect.design(journal.scale, journal.number)
   search = Search(school.plan, school.start)
   index = search.visits.find_where(visit => visit.pair == goal) else panic("they can get there")
-  route = search.route_to(index)
-  for i in 1..route.size {
-    who = if route[i].juno == route[i - 1].juno { Who.otis } else { Who.juno }
-    way = route[i - 1].square(who).direction_to(route[i].square(who)) else panic("it's a step")
-    journal.entries.push(:move(who, :go(way)))
-  }
-
+  journal.entries.extend(moves_along(search.route_to(index)))
   journal
 }
 
