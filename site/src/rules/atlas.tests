@@ -1,4 +1,6 @@
-import ./sketches { at, sketch }
+import ./school { School }
+import ./search { Search, turns_by_brute_force }
+import ./sketches { Feature, at, plan_with, sketch }
 
 test "the map gains what either pupil sees, and keeps it" {
   plan = sketch(". .D. . c .|.")
@@ -14,4 +16,22 @@ test "the map gains what either pupil sees, and keeps it" {
   expect plan.squares().filter(square => not atlas.has(square)) == [at(5, 0), at(6, 0)]
   expect atlas.percent_of(rooms) == 71
   expect atlas.has_found(rooms[0]) and not atlas.has_found(rooms[1])
+}
+
+// What can be mapped is found the plain way, by drawing the map from every position.
+test "the figure is the share of what the pupils could ever map" (features: List<Feature>) {
+  set_time_limit(120s)
+  (plan, start) = (plan_with(features), Pair { juno: at(1, 1), otis: at(2, 1) })
+  room = Room { kind: :lab, left: 0, top: 0, width: 4, depth: each(3, 4) }
+  school = School.of(Search(plan, start), [room], []) else return
+  positions = turns_by_brute_force(plan, start).keys()
+  var finished = Atlas(plan, start), atlas = Atlas(plan, start)
+  for pair in positions { finished.survey(plan, pair) }
+
+  mappable = room.squares().filter(square => finished.has(square))
+  for pair in positions {
+    atlas.survey(plan, pair)
+    expect atlas.percent_of(school.rooms)
+      == 100 * mappable.count(square => atlas.has(square)) / mappable.size
+  }
 }

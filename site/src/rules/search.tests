@@ -5,7 +5,7 @@ fn fewest_turns(search: Search, pair: Pair) -> Int? {
 }
 
 // The plain way: keep trying every step from every position, until nothing gets any cheaper.
-fn turns_by_brute_force(plan: Plan, start: Pair) -> Map<Pair, Int> {
+pub fn turns_by_brute_force(plan: Plan, start: Pair) -> Map<Pair, Int> {
   var costs = Map<(Pair, Who?), Int>(), has_changed = true
   costs[(start, none)] = 0
   while has_changed {
