@@ -33,7 +33,9 @@ pub fn explore(edit playthrough: Playthrough) {
     if tried.has(visit.pair.juno) and tried.has(visit.pair.otis) { continue }
     for who in Who.all { tried.add(visit.pair.square(who)) }
     view = Atlas(school.plan, visit.pair)
-    if school.plan.squares().all(it => playthrough.state.atlas.has(it) or not view.has(it)) { continue }
+    if school.plan.squares().all(it => playthrough.state.atlas.has(it) or not view.has(it)) {
+      continue
+    }
 
     moves = moves_along(search.route_to(index))
     for entry in moves + List.filled(moves.size, Entry.undo) {

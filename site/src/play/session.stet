@@ -34,6 +34,7 @@ var playthrough = Playthrough(@saved.value)
 pub live journal = @playthrough.journal
 pub live game = @playthrough.state.game
 pub live atlas = @playthrough.state.atlas
+pub live percent_mapped = @atlas.percent_of(@game.school.mappable)
 pub var cells: List<Cell> = scenery.build(@game.school)
 
 var attention = attention_on_opening()

@@ -1,4 +1,5 @@
 // A school that's ready to play: a building, a place to start, and equipment to find.
+import ./atlas { mappable_squares }
 import ./grid { Square }
 import ./pair { Pair, are_side_by_side, are_together, is_safe }
 import ./plan { Plan }
@@ -21,6 +22,8 @@ pub data Cache { piece: Piece, route: List<Pair> }
 pub type School {
   pub readonly plan: Plan,
   pub readonly rooms: List<Room>,
+  // The squares that the map's figure counts. Screens can hide a few others for good.
+  pub readonly mappable: List<Square>,
   pub readonly start: Pair,
   pub readonly caches: List<Cache>,
   // The evidence that the pupils can get to stand side by side.
@@ -64,7 +67,8 @@ pub fn School.of(search: Search, rooms: [Room], pieces: [Piece]) -> School? {
   }
 
   reunion = search.route_to(meeting)
-  School { plan: search.plan, rooms, start, caches, reunion }
+  mappable = mappable_squares(search, rooms.flat_map(room => room.squares()))
+  School { plan: search.plan, rooms, mappable, start, caches, reunion }
 }
 
 pub fn School.pieces(self) -> List<Piece> { @caches.map(cache => cache.piece) }

@@ -1,6 +1,6 @@
 // A search of the pair's positions. The pupils take turns, and in one turn a pupil may walk as far
 // as their friend can see. The search finds each position by the fewest turns.
-import ./grid { Direction }
+import ./grid { Direction, Square }
 import ./pair { Pair, Who, is_allowed, refusal }
 import ./plan { Plan }
 
@@ -41,6 +41,21 @@ pub fn Search.route_to(self, index: Size) -> List<Pair> {
   }
 
   route
+}
+
+// Every square that either pupil gets to.
+pub fn Search.squares_reached(self) -> Set<Square> {
+  claim every square: Square {
+    result.has(square) == any visit in @visits { visit.pair.has(square) }
+  }
+
+  var squares = Set<Square>()
+  for visit in @visits {
+    squares.add(visit.pair.juno)
+    squares.add(visit.pair.otis)
+  }
+
+  squares
 }
 
 // Adds every position that `walker` can reach from a visit while the friend stands still. The end

@@ -70,6 +70,11 @@ test "the share that's mapped is the share of squares that are drawn" {
   expect score(tab)[1] == "{100 * drawn / (18 * 14)}% mapped"
 }
 
+test "a school opens with some of its map drawn" {
+  (number, figure) = each((1, "29% mapped"), (106, "27% mapped"))
+  expect score(open_saved(Journal { number }))[1] == figure
+}
+
 test "a map that lacks only a square that can't be mapped says 100%, in the closing dialog too" {
   set_time_limit(120s)
   var thorough = Playthrough(Journal { number: 106 })

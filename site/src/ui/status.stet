@@ -3,15 +3,13 @@ import ../play/session
 import ../play/words
 
 pub view Status() {
-  live rooms = session.game.school.rooms
-
   <div class="status-bar" class.refused={session.refused is not none}>
     <p role="status">
       {session.refused?.reason else words.advice(session.game, session.walker, session.hint)}
     </p>
     <p class="score">
       <span>{session.game.now.steps.with_noun("step", "steps")}</span>
-      <span>"{session.atlas.percent_of(@rooms)}% mapped"</span>
+      <span>"{session.percent_mapped}% mapped"</span>
     </p>
   </div>
 }

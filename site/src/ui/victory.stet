@@ -12,7 +12,7 @@ pub view Victory() {
     <p>"Juno and Otis have their own eyes again, just in time for lunch."</p>
     <dl class="stats">
       <div><dt>"Steps"</dt><dd>"{session.game.now.steps}"</dd></div>
-      <div><dt>"Mapped"</dt><dd>"{session.atlas.percent_of(session.game.school.rooms)}%"</dd></div>
+      <div><dt>"Mapped"</dt><dd>"{session.percent_mapped}%"</dd></div>
       <div><dt>"Hints"</dt><dd>"{session.journal.hints()}"</dd></div>
     </dl>
     <footer>
