@@ -30,6 +30,7 @@ pub fn open_saved(journal: Journal) -> BrowserTab {
 
 pub fn status(tab: BrowserTab) -> Text { tab.texts(css(".status-bar [role=status]"))[0] }
 pub fn score(tab: BrowserTab) -> List<Text> { tab.texts(css(".score span")) }
+pub fn leaps(tab: BrowserTab) -> Text { tab.texts(css(".score strong"))[0] }
 pub fn whereabouts(tab: BrowserTab) -> List<Text> { tab.texts(css(".whereabouts")) }
 
 // Holds a key down until the keyboard has repeated it so many times.

@@ -40,6 +40,9 @@ pub data Scene {
   missing: List<Piece>,
   steps: Int = 0,
   last_mover: Who = :juno,
+  // A leap is a run of steps by one pupil, and the leaper is whoever stepped last.
+  leaps: Int = 0,
+  leaper: Who? = none,
 }
 
 pub fn Scene.facing(self, who: Who) -> Direction {
@@ -59,7 +62,19 @@ pub spec fn is_win(plan: Plan, scene: Scene) -> Bool {
 // on it.
 spec fn leads_to(plan: Plan, before: Scene, after: Scene) -> Bool {
   (after.pair == before.pair or is_step(plan, before.pair, after.pair))
+    and counts_leaps(before, after)
     and every piece in before.missing { after.missing.has(piece) or after.pair.has(piece.square) }
+}
+
+// The count rises when the pupil who changes squares isn't the one who did so last, and only then.
+spec fn counts_leaps(before: Scene, after: Scene) -> Bool {
+  if after.pair == before.pair {
+    return after.leaps == before.leaps and after.leaper == before.leaper
+  }
+
+  stepper = if after.pair.juno != before.pair.juno { Who.juno } else { Who.otis }
+  after.leaper == stepper
+    and after.leaps == before.leaps + if before.leaper == stepper { 0 } else { 1 }
 }
 
 // What's missing is the school's own, and isn't under a pupil's feet.
@@ -83,6 +98,7 @@ pub type Game {
   // The scenes go back to the start, a move at a time.
   claim scene_at(@past, @now, 0).pair == @school.start
   claim scene_at(@past, @now, 0).missing == @school.pieces()
+  claim scene_at(@past, @now, 0).leaps == 0 and scene_at(@past, @now, 0).leaper is none
   claim every i in 0..@past.size {
     leads_to(@school.plan, @past[i], scene_at(@past, @now, i + 1))
   }
@@ -149,6 +165,7 @@ pub fn Game.play(edit self, who: Who, move: Move) -> Refusal? {
   // The count goes up by one whenever a pupil changes squares, and at no other time.
   claim @now.steps == before.steps + if @now.pair == before.pair { 0 } else { 1 }
   claim if result is none { @now.last_mover == who }
+  claim counts_leaps(before, @now)
 
   // Nobody is moved by their friend's keys, and equipment goes only to someone who stands on it.
   claim @now.pair.square(who.friend()) == before.pair.square(who.friend())
@@ -163,6 +180,8 @@ pub fn Game.play(edit self, who: Who, move: Move) -> Refusal? {
     next.pair = next.pair.stepped(who, direction)
     next.missing = @now.missing.filter(piece => not next.pair.has(piece.square))
     next.steps += 1
+    if next.leaper != who { next.leaps += 1 }
+    next.leaper = who
   }
 
   next.face(who, move.facing_after(next.facing(who)))

@@ -40,6 +40,25 @@ test "backing up keeps a pupil's facing, going turns them, and a refused step do
   expect (game.now.pair.juno, game.now.juno_facing, game.now.steps) == (at(1, 1), :south, 2)
 }
 
+test "a leap is a run of steps by one pupil, which no turn or refusal starts or ends" {
+  var game = small_game()
+  play_all(edit game, :otis, [:turn_left, :turn_right])
+  expect game.play(:juno, :forward) == :friend_in_way and game.now.leaps == 0
+  play_all(edit game, :juno, [:go(:east), :turn_left, :turn_right])
+  play_all(edit game, :otis, [:turn_left])
+  expect game.play(:otis, :forward) == :blocked
+  play_all(edit game, :juno, [:forward])
+  expect game.now.leaps == 1
+  play_all(edit game, :otis, [:back])
+  play_all(edit game, :juno, [:back])
+  expect game.now.leaps == 3
+
+  // Otis is the last to have stepped again, so he carries on his leap.
+  game.undo()
+  play_all(edit game, :otis, [:forward])
+  expect game.now.leaps == 2
+}
+
 test "the game is won by finding everything and then standing side by side" {
   var game = small_game()
   expect not game.is_won()

@@ -1,5 +1,5 @@
 import test_tabs { wait }
-import ../driving { open_game, score, status, whereabouts }
+import ../driving { leaps, open_game, score, status, whereabouts }
 
 with test_tabs
 
@@ -70,4 +70,15 @@ test "a key that's held through a turn walks on" {
   tab.press("d")
   wait(1s)
   expect score(tab)[0] == "3 steps"
+}
+
+test "with two players stepping by turns, each step is a leap" {
+  tab = open_game()
+  tab.press("d")
+  tab.press("left")
+  tab.key_down("w")
+  wait(95ms)
+  tab.key_down("up")
+  wait(350ms)
+  expect (leaps(tab), score(tab)[0]) == ("4 leaps", "4 steps")
 }

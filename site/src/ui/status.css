@@ -24,6 +24,8 @@ p { margin: 0 }
   white-space: nowrap;
 }
 
+strong { color: var(--gold) }
+
 /* Its height stays the same, so that the map never moves under a finger. */
 @media (width < 1150px) {
   .status-bar { height: 46px; font-size: 0.85rem }
