@@ -12,6 +12,7 @@ import ./theater
 // An order that `repeats` is carried out again and again while its key is held.
 pub table Order | label: Str   | keys: Str | repeats: Bool | icon: icons.Drawing {
   undo          | "Undo"       | "u"       | true          | icons.undo_2
+  undo_leap     | "Undo leap"  | "l"       | false         | icons.rewind
   hint          | "Hint"       | "h"       | false         | icons.lightbulb
   new_school    | "New school" | "n"       | false         | icons.school
   mute          | "Mute"       | "m"       | false         | icons.volume_2
@@ -24,6 +25,7 @@ pub const keyed: List<Command<Order>> = [Command { id: Order.undo, label: "Undo"
 pub fn is_possible(order: Order) -> Bool {
   match order {
     :undo => not session.game.past.is_empty()
+    :undo_leap => session.game.now.leaps > 0
     :hint => not session.game.is_won()
     :new_school | :mute | :help => true
   }
@@ -34,6 +36,7 @@ pub fn carry_out(order: Order) {
   if order != :mute { controls.stop_walking() }
   match order {
     :undo => session.undo()
+    :undo_leap => session.undo_leap()
     :hint => give_or_follow_hint()
     :new_school => dialogs.open(:new_school)
     :mute => sounds.toggle()

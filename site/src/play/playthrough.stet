@@ -75,6 +75,24 @@ pub fn Playthrough.record(edit self, entry: Entry, attention: Attention) -> igno
   refusal
 }
 
+// Records Undos until the count of leaps has dropped by one.
+pub fn Playthrough.undo_leap(edit self, attention: Attention) {
+  spec before = old @state.game
+  claim if before.now.leaps == 0 { identical(self, old self) }
+
+  // It goes back to just before the leap's first step, and no further.
+  claim if before.now.leaps > 0 {
+    kept = @state.game.past.size
+    @state.game.now.leaps == before.now.leaps - 1
+      and kept < before.past.size
+      and @state.game.past + [@state.game.now] == before.past[..kept + 1]
+      and every i in kept + 1..before.past.size { before.past[i].leaps == before.now.leaps }
+  }
+
+  leaps = copy @state.game.now.leaps
+  while leaps > 0 and @state.game.now.leaps == leaps { @record(:undo, attention) }
+}
+
 // Changes to another journal's game. If that only adds entries, the school isn't designed again.
 pub fn Playthrough.change_to(edit self, journal: Journal) {
   claim @journal == journal

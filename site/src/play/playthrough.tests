@@ -138,3 +138,22 @@ test "text that was saved by an earlier version still means the same game" {
   expect playthrough.journal.hints() == 1
   expect playthrough.journal.before_moves.is_empty() and playthrough.journal.restored is none
 }
+
+test "undoing a leap does just what Undos would, until the count has dropped by one" {
+  var playthrough = Playthrough(Journal {}), rng = random.new(each(0..3))
+  for _ in 0..150 {
+    playthrough.record(any_entry(edit rng), any_attention(edit rng))
+  }
+
+  expect playthrough.state.game.now.leaps > 3
+
+  var expected = copy playthrough
+  for leaps in reverse 0..playthrough.state.game.now.leaps {
+    while expected.state.game.now.leaps > leaps { expected.record(:undo, Attention.on(:juno)) }
+    playthrough.undo_leap(Attention.on(:otis))
+    expect playthrough == expected
+  }
+
+  playthrough.undo_leap(Attention.on(:otis))
+  expect playthrough == expected
+}

@@ -115,6 +115,19 @@ fn announce(who: Who, before: Scene) {
 pub fn undo() {
   mover = @game.now.last_mover
   record(:undo, @attention)
+  look_back(mover)
+}
+
+// A leap may be thousands of moves long, so it's saved just once.
+pub fn undo_leap() {
+  leaper = @game.now.leaper else return
+  @playthrough.undo_leap(@attention)
+  @saved.set(@journal)
+  look_back(leaper)
+}
+
+// `mover` made the last move that was undone.
+fn look_back(mover: Who) {
   (@attention, @refused, @hint) = (@journal.restored else Attention.on(mover), none, none)
 }
 

@@ -2,10 +2,11 @@
 import random { Rng }
 import test_tabs { BrowserTab, TestColor, css, wait }
 import ../driving {
-  click_square, is_blue, is_orange, map_color, open_game, status, walk_to, whereabouts,
+  click_square, is_blue, is_orange, map_color, open_game, open_saved, status, walk_to, whereabouts,
 }
 import ../rules/pair { Who }
 import ../ui/pane { view_color }
+import ./journal { Journal }
 import ./saving { keys, saved_in }
 
 with test_tabs
@@ -123,6 +124,21 @@ test "undoing a move that an earlier version saved chooses the pupil who made it
   expect undone.walking == ["Otis"] and undone.whereabouts[1] == "Science lab, facing south"
   expect after(tab, ["d", "u"]) == undone
   expect after(tab, ["u"]).walking == ["Juno"]
+}
+
+test "Undo leap brings back the picture from just before the leap's first step" {
+  set_time_limit(120s)
+  tab = open_game()
+  before = after(tab, ["d", "w", "left"])
+  expect after(tab, ["up", "a", "up", "right", "h", "l"]) == before
+  expect status(tab) == "Juno is watching. Otis can walk to any dot."
+  tab.reload()
+  expect after(tab, []) == before
+}
+
+test "undoing a leap that an earlier version saved chooses the pupil who made it" {
+  tab = open_saved(Journal { entries: [:move(:otis, :back), :move(:juno, :turn_left)] })
+  expect after(tab, ["l"]).walking == ["Otis"] and tab.is_disabled("Undo")
 }
 
 fn moves_made(tab: BrowserTab) -> Int { saved_in(tab).entries.count(entry => entry is :move(_, _)) }

@@ -1,7 +1,7 @@
 import test_tabs { css, role, wait }
 import ../driving {
-  click_square, climb_to_balcony, hold, is_orange, map_color, open_game, score, status, walk_to,
-  whereabouts,
+  click_square, climb_to_balcony, hold, is_blue, is_orange, leaps, map_color, open_game, score,
+  status, walk_to, whereabouts,
 }
 
 with test_tabs
@@ -35,6 +35,46 @@ test "Undo puts back a turn and a step, and then has nothing to do" {
   expect score(tab)[0] == "0 steps"
     and tab.is_disabled("Undo")
     and is_orange(map_color(tab, 6.71, 13))
+}
+
+test "leaps are counted, and Undo leap takes one back, after a reload too" {
+  set_time_limit(120s)
+  tab = open_game()
+  expect leaps(tab) == "0 leaps"
+  for key in ["w", "w", "left", "s"] { tab.press(key) }
+  expect (leaps(tab), score(tab)[0]) == ("1 leap", "2 steps")
+  for (key, count) in [("up", "2 leaps"), ("w", "3 leaps"), ("u", "2 leaps")] {
+    tab.press(key)
+    expect leaps(tab) == count
+  }
+
+  tab.press("d")
+  tab.reload()
+  tab.press("l")
+  wait(2s)
+  expect (leaps(tab), score(tab)[0]) == ("1 leap", "2 steps")
+  expect whereabouts(tab) == ["Science lab, facing north", "Science lab, facing east"]
+  expect is_orange(map_color(tab, 6.71, 13)) and is_blue(map_color(tab, 6.71, 11))
+
+  tab.click("Undo leap")
+  expect (leaps(tab), score(tab)[0]) == ("0 leaps", "0 steps")
+  expect whereabouts(tab)[1] == "Science lab, facing south" and tab.is_disabled("Undo leap")
+}
+
+test "at 0 leaps, Undo leap leaves a turn alone" {
+  tab = open_game()
+  tab.press("d")
+  tab.press("l")
+  expect tab.is_disabled("Undo leap") and whereabouts(tab)[0] == "Science lab, facing east"
+}
+
+test "Undo leap stops a walk that's under way, and takes all of it back" {
+  tab = open_game()
+  click_square(tab, 12, 13)
+  wait(400ms)
+  tab.press("l")
+  wait(2s)
+  expect score(tab)[0] == "0 steps"
 }
 
 test "Undo stops a walk that's under way" {
@@ -133,7 +173,7 @@ test "of all the commands, only Undo goes on while its key is held" {
   set_time_limit(120s)
   order = Order.all[each(0..Order.all.size)]
   tab = open_game()
-  for _ in 0..3 { tab.press("d") }
+  for key in ["w", "down", "s"] { tab.press(key) }
   tab.key_down(order.keys)
   before = (tab.stored(:local, "game"), tab.stored(:local, "muted"), tab.count(role(:dialog)))
   tab.key_repeat(order.keys)
