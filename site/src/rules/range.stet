@@ -45,6 +45,9 @@ pub fn Range.nowhere(who: Who) -> Range { Range { who, last_steps: Map() } }
 // The pupil's own square doesn't count.
 pub fn Range.has(self, square: Square) -> Bool { @last_steps.has(square) }
 
+// The nearest come first.
+pub fn Range.squares(self) -> List<Square> { @last_steps.keys() }
+
 // This is empty if the square is out of range.
 pub fn Range.steps_to(self, goal: Square) -> List<Direction> {
   @trail_to(goal)[1..].map(square => @last_steps[square])

@@ -1,7 +1,9 @@
 // A school that's ready to play: a building, a place to start, and equipment to find.
 import ./atlas { mappable_squares }
+import ./countdown { Countdown }
 import ./grid { Square }
-import ./pair { Pair, are_side_by_side, are_together, is_safe }
+import ./lookouts { Stance }
+import ./pair { Pair, Who, are_side_by_side, are_together, is_safe }
 import ./plan { Plan }
 import ./room { Room }
 import ./search { Search, is_route }
@@ -28,6 +30,7 @@ pub type School {
   pub readonly caches: List<Cache>,
   // The evidence that the pupils can get to stand side by side.
   pub readonly reunion: List<Pair>,
+  pub readonly countdown: Countdown,
 }
   claim is_safe(@plan, @start)
   // Allowed steps lead from the start to every piece of equipment.
@@ -68,7 +71,17 @@ pub fn School.of(search: Search, rooms: [Room], pieces: [Piece]) -> School? {
 
   reunion = search.route_to(meeting)
   mappable = mappable_squares(search, rooms.flat_map(room => room.squares()))
-  School { plan: search.plan, rooms, mappable, start, caches, reunion }
+  countdown = Countdown(search.plan, start, pieces)
+  School { plan: search.plan, rooms, mappable, start, caches, reunion, countdown }
+}
+
+// The fewest leaps that can win from the start, whichever pupil goes first.
+pub fn School.par(self) -> Int {
+  if @caches.is_empty() and are_side_by_side(@plan, @start) { return 0 }
+  1 + min(
+    @countdown.leaps_after(Stance.of(@start, :juno), @pieces()),
+    @countdown.leaps_after(Stance.of(@start, :otis), @pieces()),
+  )
 }
 
 pub fn School.pieces(self) -> List<Piece> { @caches.map(cache => cache.piece) }

@@ -80,5 +80,5 @@ test "with two players stepping by turns, each step is a leap" {
   wait(95ms)
   tab.key_down("up")
   wait(350ms)
-  expect (leaps(tab), score(tab)[0]) == ("4 leaps", "4 steps")
+  expect (leaps(tab), score(tab)[0]) == ("4 leaps, par 15", "4 steps")
 }

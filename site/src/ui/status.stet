@@ -8,7 +8,9 @@ pub view Status() {
       {session.refused?.reason else words.advice(session.game, session.walker, session.hint)}
     </p>
     <p class="score">
-      <strong>{session.game.now.leaps.with_noun("leap", "leaps")}</strong>
+      <strong>
+        "{session.game.now.leaps.with_noun("leap", "leaps")}, par {session.game.school.par()}"
+      </strong>
       <span>{session.game.now.steps.with_noun("step", "steps")}</span>
       <span>"{session.percent_mapped}% mapped"</span>
     </p>

@@ -40,10 +40,12 @@ test "Undo puts back a turn and a step, and then has nothing to do" {
 test "leaps are counted, and Undo leap takes one back, after a reload too" {
   set_time_limit(120s)
   tab = open_game()
-  expect leaps(tab) == "0 leaps"
+  expect leaps(tab) == "0 leaps, par 15"
   for key in ["w", "w", "left", "s"] { tab.press(key) }
-  expect (leaps(tab), score(tab)[0]) == ("1 leap", "2 steps")
-  for (key, count) in [("up", "2 leaps"), ("w", "3 leaps"), ("u", "2 leaps")] {
+  expect (leaps(tab), score(tab)[0]) == ("1 leap, par 15", "2 steps")
+  for (key, count) in [
+    ("up", "2 leaps, par 15"), ("w", "3 leaps, par 15"), ("u", "2 leaps, par 15"),
+  ] {
     tab.press(key)
     expect leaps(tab) == count
   }
@@ -52,12 +54,12 @@ test "leaps are counted, and Undo leap takes one back, after a reload too" {
   tab.reload()
   tab.press("l")
   wait(2s)
-  expect (leaps(tab), score(tab)[0]) == ("1 leap", "2 steps")
+  expect (leaps(tab), score(tab)[0]) == ("1 leap, par 15", "2 steps")
   expect whereabouts(tab) == ["Science lab, facing north", "Science lab, facing east"]
   expect is_orange(map_color(tab, 6.71, 13)) and is_blue(map_color(tab, 6.71, 11))
 
   tab.click("Undo leap")
-  expect (leaps(tab), score(tab)[0]) == ("0 leaps", "0 steps")
+  expect (leaps(tab), score(tab)[0]) == ("0 leaps, par 15", "0 steps")
   expect whereabouts(tab)[1] == "Science lab, facing south" and tab.is_disabled("Undo leap")
 }
 
