@@ -1,8 +1,9 @@
 // Says what to do next, from wherever the pupils have got to.
 import ./game { Game }
 import ./grid { Square }
+import ./lookouts { Stance }
 import ./pair { Pair, Who, are_side_by_side }
-import ./search { Search }
+import ./range { Range }
 
 pub data Hint { who: Who, square: Square }
 
@@ -13,18 +14,35 @@ pub fn Hint.holds_after(self, before: Pair, game: Game) -> Bool {
     and not game.is_won()
 }
 
-// The first turn of a shortest way to some equipment, or to each other once it's all been found.
-// Each hint that's followed leaves fewer turns to go, so hints never lead in a circle.
+// The next walk of a way to win in the fewest leaps. A leap fetches whatever is in range, and then
+// ends on the nearest of the best squares.
 pub fn hint_for(game: Game) -> Hint? {
-  search = Search(game.school.plan, game.now.pair)
-  route = search.route_to(try search.visits.find_where(visit => is_goal(game, visit.pair)))
-  who = if (try route.get(1)).juno == route[0].juno { Who.otis } else { Who.juno }
-  watcher = route[0].square(who.friend())
-  handover = route.find_where(pair => pair.square(who.friend()) != watcher) else route.size
-  Hint { who, square: route[handover - 1].square(who) }
+  if game.is_won() { return none }
+  who = next_walker(game)
+  squares = Range(game.school.plan, game.now.pair, who).squares()
+  square = squares.first_where(square => game.now.missing.any(piece => piece.square == square))
+    else squares.first_where(square => ends_leap_well(game, who, square))
+    else panic("the countdown has a way to win")
+  Hint { who, square }
 }
 
-fn is_goal(game: Game, pair: Pair) -> Bool {
-  if game.now.missing.is_empty() { return are_side_by_side(game.school.plan, pair) }
-  game.now.missing.any(piece => pair.has(piece.square))
+// A leap is carried on only while that saves one, so hints never lead in a circle.
+fn next_walker(game: Game) -> Who {
+  fresh = game.now.leaper?.friend() else Who.juno
+  if leaps_with(game, fresh) <= leaps_with(game, fresh.friend()) { fresh } else { fresh.friend() }
+}
+
+// The fewest leaps that are still to be counted, if this pupil goes next.
+fn leaps_with(game: Game, who: Who) -> Int {
+  later = game.school.countdown.leaps_after(Stance.of(game.now.pair, who), game.now.missing)
+  if game.now.leaper == who { later } else { later + 1 }
+}
+
+// From this square, the game is won, or is a leap nearer to it once the friend sets off.
+fn ends_leap_well(game: Game, who: Who, square: Square) -> Bool {
+  (countdown, missing) = (game.school.countdown, game.now.missing)
+  here = Stance.of(game.now.pair, who)
+  there = Stance { ..here, walker: square }
+  (missing.is_empty() and are_side_by_side(game.school.plan, there.pair()))
+    or countdown.leaps_after(there.handed_over(), missing) < countdown.leaps_after(here, missing)
 }

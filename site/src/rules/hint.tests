@@ -1,8 +1,10 @@
 import random
 import ../architect/architect
 import ../architect/layout { Scale }
+import ./countdown { fewest_leaps_by_brute_force, small_school }
+import ./game { Move }
 import ./grid { Direction }
-import ./range { Range }
+import ./sketches { Coordinate, Feature }
 
 fn follow(edit game: Game, hint: Hint) {
   steps = Range(game.school.plan, game.now.pair, hint.who).steps_to(hint.square)
@@ -25,4 +27,56 @@ test "hints win the game, however far the pupils have wandered" {
   }
 
   expect game.is_won() and hint_for(game) is none
+}
+
+fn win_by_hints(edit game: Game) {
+  for _ in 0..100 { follow(edit game, hint_for(game) else break) }
+  expect game.is_won()
+}
+
+fn expect_hints_to_be_best(take game: Game) {
+  fewest = game.now.leaps + fewest_leaps_by_brute_force(game)
+  win_by_hints(edit game)
+  expect game.now.leaps == fewest
+}
+
+test "hints win in as few leaps as a plain search, from anywhere in any small plan" (
+  features: List<Feature>,
+  spots: List<(Coordinate, Coordinate)>,
+  moves: List<(Who, Move)>,
+) {
+  set_time_limit(120s)
+  var game = Game(small_school(features, spots) else return)
+  for (who, move) in moves { _ = game.play(who, move) }
+  expect_hints_to_be_best(game)
+}
+
+test "hints win in as few leaps as a plain search, from partway through real schools" {
+  set_time_limit(120s)
+  number = each(1..=4)
+  var game = Game(architect.design(:small, number)), rng = random.new(number)
+  for _ in 0..3 * number {
+    follow(edit game, hint_for(game) else panic("it isn't won yet"))
+  }
+
+  for _ in 0..300 {
+    _ = game.play(Who.all[rng.below(2)], :go(Direction.all[rng.below(4)]))
+  }
+
+  expect_hints_to_be_best(game)
+}
+
+test "from the start, hints win at par" {
+  set_time_limit(120s)
+  var game = Game(architect.design(each(Scale.small, Scale.medium, Scale.large), each(1..=5)))
+  win_by_hints(edit game)
+  expect game.now.leaps == game.school.par()
+}
+
+test "hints carry on a leap for free, but can't make up for a wasted one" {
+  (who, leaps) = each((Who.juno, 15), (Who.otis, 16))
+  var game = Game(architect.design(:small, 1))
+  for move in [Move.forward, :back] { expect game.play(who, move) is none }
+  win_by_hints(edit game)
+  expect game.now.leaps == leaps
 }

@@ -14,7 +14,7 @@ pub fn Stance.of(pair: Pair, walker: Who) -> Stance {
 
 pub fn Stance.handed_over(self) -> Stance { Stance { walker: @watcher, watcher: @walker } }
 
-fn Stance.pair(self) -> Pair { Pair { juno: @walker, otis: @watcher } }
+pub fn Stance.pair(self) -> Pair { Pair { juno: @walker, otis: @watcher } }
 
 pub data Lookout {
   floor: Set<Square>,
