@@ -3,6 +3,7 @@ import ../architect/architect
 import ../architect/layout { Scale }
 import ../rules/atlas { Atlas }
 import ../rules/game { Game, Move, is_win }
+import ../rules/grade { Grade }
 import ../rules/grid { Square }
 import ../rules/pair { Refusal, Who, is_allowed }
 import ./attention { Attention }
@@ -91,6 +92,18 @@ pub fn Playthrough.undo_leap(edit self, attention: Attention) {
 
   leaps = copy @state.game.now.leaps
   while leaps > 0 and @state.game.now.leaps == leaps { @record(:undo, attention) }
+}
+
+// The grade that the game has earned, if it stands won.
+pub fn Playthrough.grade(self) -> Grade? {
+  spec game = @state.game
+  claim (result is not none) == is_win(game.school.plan, game.now)
+  claim if result is some(grade) {
+    grade == Grade.of(game.now.leaps, game.school.par(), @journal.entries.has(:hint))
+  }
+
+  if not @state.game.is_won() { return none }
+  Grade.of(@state.game.now.leaps, @state.game.school.par(), @journal.entries.has(:hint))
 }
 
 // Changes to another journal's game. If that only adds entries, the school isn't designed again.

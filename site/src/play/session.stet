@@ -35,6 +35,7 @@ pub live journal = @playthrough.journal
 pub live game = @playthrough.state.game
 pub live atlas = @playthrough.state.atlas
 pub live percent_mapped = @atlas.percent_of(@game.school.mappable)
+pub live grade = @playthrough.grade()
 pub var cells: List<Cell> = scenery.build(@game.school)
 
 var attention = attention_on_opening()

@@ -83,7 +83,7 @@ test "a map that lacks only a square that can't be mapped says 100%, in the clos
   tab = open_saved(thorough.journal)
   expect map_color(tab, 15, 12) == unmapped and score(tab)[1] == "100% mapped"
   wait(3s)
-  expect tab.texts(css("dd"))[1] == "100%"
+  expect tab.texts(css("dd"))[4] == "100%"
 }
 
 test "equipment is on the map from when it's seen until it's picked up, and a hint is a star" {

@@ -11,12 +11,18 @@ pub view Victory() {
     <h2>"Swapped back!"</h2>
     <p>"Juno and Otis have their own eyes again, just in time for lunch."</p>
     <dl class="stats">
+      <div class="grade"><dt>"Grade"</dt><dd>{session.grade?.title else ""}</dd></div>
+      <div><dt>"Leaps"</dt><dd>"{session.game.now.leaps}"</dd></div>
+      <div><dt>"Par"</dt><dd>"{session.game.school.par()}"</dd></div>
       <div><dt>"Steps"</dt><dd>"{session.game.now.steps}"</dd></div>
       <div><dt>"Mapped"</dt><dd>"{session.percent_mapped}%"</dd></div>
       <div><dt>"Hints"</dt><dd>"{session.journal.hints()}"</dd></div>
     </dl>
     <footer>
       <button on.click={dialogs.close()}>"Stay here"</button>
+      <button on.click={commands.start_school(session.journal.scale, session.journal.number)}>
+        "Play again"
+      </button>
       <button class="primary" autofocus on.click={commands.start_school(@next.scale, @next.number)}>
         "On to {@next.title()}"
       </button>

@@ -1,7 +1,11 @@
 import test_tabs { BrowserTab, css, role, wait }
-import ../driving { click_square, is_gold, map_color, open_saved, score, status, whereabouts }
+import ../driving {
+  click_square, is_gold, leaps, map_color, open_saved, score, status, whereabouts,
+}
 import ../play/journal { Entry, Journal }
 import ../play/playthrough { Playthrough }
+import ../play/route { all_but_won_after, shuffles }
+import ../play/saving { saved_in }
 import ../rules/hint { hint_for }
 import ../rules/range { Range }
 
@@ -46,7 +50,8 @@ test "with everything found, standing side by side swaps the views back" {
   follow_hint(tab)
   expect tab.texts(css("figcaption"))
     == ["Juno sees through Juno’s own eyes", "Otis sees through Otis’s own eyes"]
-  expect tab.texts(css("dd")) == ["{steps}", score(tab)[1].replace(" mapped", ""), "1"]
+  expect tab.texts(css("dd"))
+    == ["Pass", "15", "15", "{steps}", score(tab)[1].replace(" mapped", ""), "1"]
 
   tab.click("On to Town school no. 1")
   expect tab.texts(css("hgroup p")) == ["Town school no. 1"] and score(tab)[0] == "0 steps"
@@ -102,4 +107,31 @@ test "a win is celebrated just once, and never over another dialog, however long
   tab.click("Stay here")
   wait(10s)
   expect tab.count(role(:dialog)) == 0
+}
+
+test "the closing dialog grades the game, in which an undone leap is free and an undone hint isn't" {
+  set_time_limit(120s)
+  step = Entry.move(:otis, :forward)
+  (before, figures): (List<Entry>, List<Text>) = each(
+    ([step, :undo], ["A", "15", "15", "171", "96%", "0"]),
+    (shuffles(7), ["B", "22", "15", "185", "96%", "0"]),
+    (shuffles(8), ["C", "23", "15", "187", "96%", "0"]),
+    ([step, :hint, :undo], ["Pass", "15", "15", "171", "96%", "1"]),
+  )
+  tab = open_saved(all_but_won_after(before))
+  tab.press("w")
+  wait(3s)
+  expect tab.texts(css("dt")) == ["Grade", "Leaps", "Par", "Steps", "Mapped", "Hints"]
+  expect tab.texts(css("dd")) == figures
+}
+
+test "Play again starts the school afresh" {
+  set_time_limit(120s)
+  tab = open_saved(all_but_won_after([:hint]))
+  tab.press("w")
+  wait(3s)
+  tab.click("Play again")
+  expect tab.count(role(:dialog)) == 0 and tab.texts(css("hgroup p")) == ["Village school no. 1"]
+  expect leaps(tab) == "0 leaps, par 15" and score(tab) == ["0 steps", "29% mapped"]
+  expect tab.is_disabled("Undo") and saved_in(tab) == Journal {}
 }
