@@ -8,6 +8,7 @@ import ../rules/pair { Refusal, Who, has_way }
 import ../rules/range { Range }
 import ../scene/scenery { Cell }
 import ./attention { Attention }
+import ./card { Card }
 import ./commands
 import ./journal { Entry, Journal }
 import ./playthrough { Playthrough }
@@ -27,6 +28,7 @@ task wake_up {
   loop {
     await Window.wait_for(["visibilitychange"])
     @saved.read_again()
+    @saved_card.read_again()
   }
 }
 
@@ -37,6 +39,19 @@ pub live atlas = @playthrough.state.atlas
 pub live percent_mapped = @atlas.percent_of(@game.school.mappable)
 pub live grade = @playthrough.grade()
 pub var cells: List<Cell> = scenery.build(@game.school)
+
+live saved_card = storage.slot("report_card", Card())
+pub live report_card = @saved_card.value
+
+// This adds to the newest saved card, so it keeps whatever another tab has put there.
+fn enter_any_win() {
+  if not @game.is_won() { return }
+  won = @playthrough
+  @saved_card.change(card => card.enter(won))
+}
+
+// An earlier version of the page may have saved a won game, and had no card to put it on.
+task enter_saved_win { enter_any_win() }
 
 var attention = attention_on_opening()
 pub live walker = @attention.walker
@@ -71,6 +86,7 @@ pub fn show(journal: Journal) {
   @playthrough.change_to(journal)
   if not is_same_school { @cells = scenery.build(@game.school) }
   (@attention, @refused, @hint) = (attention_on_opening(), none, none)
+  enter_any_win()
 }
 
 // Returns false if the move was refused, or the game is over. A key or a click `chooses` the pupil
@@ -93,6 +109,7 @@ pub fn play(who: Who, move: Move, chooses: Bool = false) -> Bool {
   }
 
   if @hint is some(given) and not given.holds_after(before.pair, @game) { @hint = none }
+  enter_any_win()
   announce(who, before)
   true
 }

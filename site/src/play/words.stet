@@ -5,6 +5,7 @@ import ../rules/hint { Hint }
 import ../rules/pair { Refusal, Who }
 import ../rules/plan { Plan }
 import ../rules/school { Equipment }
+import ./card { Result }
 
 const cured = "Juno and Otis have their own eyes back."
 
@@ -88,4 +89,9 @@ pub fn whereabouts(game: Game, who: Who) -> Text {
   }
 
   "{room}{level}, facing {game.now.facing(who).name}"
+}
+
+pub fn describe(result: Result) -> Text {
+  (leaps, steps) = (result.leaps.with_noun("leap", "leaps"), result.steps.with_noun("step", "steps"))
+  "{result.grade.title}, in {leaps} and {steps}"
 }

@@ -3,6 +3,7 @@ import widgets/dialog
 import ../play/commands
 import ../play/dialogs
 import ../play/session
+import ../play/words
 
 pub view Victory() {
   live next = session.journal.sequel()
@@ -18,6 +19,9 @@ pub view Victory() {
       <div><dt>"Mapped"</dt><dd>"{session.percent_mapped}%"</dd></div>
       <div><dt>"Hints"</dt><dd>"{session.journal.hints()}"</dd></div>
     </dl>
+    if session.report_card.row_for(session.journal) is some(row) {
+      <p class="best">"Best in this school: " <strong>{words.describe(row.best)}</strong></p>
+    }
     <footer>
       <button on.click={dialogs.close()}>"Stay here"</button>
       <button on.click={commands.start_school(session.journal.scale, session.journal.number)}>

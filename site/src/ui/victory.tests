@@ -1,10 +1,11 @@
+import json
 import test_tabs { BrowserTab, css, role, wait }
 import ../driving {
   click_square, is_gold, leaps, map_color, open_saved, score, status, whereabouts,
 }
 import ../play/journal { Entry, Journal }
 import ../play/playthrough { Playthrough }
-import ../play/route { all_but_won_after, shuffles }
+import ../play/route { all_but_won_after, route_after, shuffles }
 import ../play/saving { saved_in }
 import ../rules/hint { hint_for }
 import ../rules/range { Range }
@@ -123,6 +124,18 @@ test "the closing dialog grades the game, in which an undone leap is free and an
   wait(3s)
   expect tab.texts(css("dt")) == ["Grade", "Leaps", "Par", "Steps", "Mapped", "Hints"]
   expect tab.texts(css("dd")) == figures
+  expect tab.texts(css(".best strong"))
+    == ["{figures[0]}, in {figures[1]} leaps and {figures[3]} steps"]
+}
+
+test "the closing dialog shows a worse win beside the school's best" {
+  set_time_limit(120s)
+  tab = open_saved(route_after([]).journal)
+  tab.store(:local, "game", json.encode(all_but_won_after(shuffles(8))))
+  tab.press("w")
+  wait(3s)
+  expect tab.texts(css("dd"))[..3] == ["C", "23", "15"]
+  expect tab.texts(css(".best")) == ["Best in this school: A, in 15 leaps and 171 steps"]
 }
 
 test "Play again starts the school afresh" {
