@@ -1,3 +1,4 @@
+import widgets/dialog
 import widgets/shortcuts
 import widgets/toasts
 import widgets/tooltips
@@ -11,6 +12,7 @@ import ./ui/map { MapView }
 import ./ui/new_school { NewSchool }
 import ./ui/pad { Pad }
 import ./ui/pane { Pane }
+import ./ui/report_card { ReportCard }
 import ./ui/status { Status }
 import ./ui/toolbar { Toolbar }
 import ./ui/victory { Victory }
@@ -42,10 +44,12 @@ view Page() {
     </div>
     match dialogs.current {
       some(:new_school) => <NewSchool/>
+      some(:report_card) => <ReportCard/>
       some(:victory) => <Victory/>
       some(:help) => <Help/>
       none => {}
     }
+    <dialog.ConfirmDialog/>
     <toasts.ToastList/>
     <tooltips.Tooltips/>
   </main>

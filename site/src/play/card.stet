@@ -1,4 +1,5 @@
 // The report card, which has the best that's been done in each school.
+import fields { Fields }
 import json { Json }
 import ../architect/layout { Scale }
 import ../rules/game { is_win }
@@ -13,6 +14,8 @@ fn Result.rank(self) -> (Int, Int, Int) { (Int(@grade), @leaps, @steps) }
 
 // `mapped` is the highest figure of any win, which needn't be the best one's.
 pub data Row { scale: Scale, number: Number, par: Int, best: Result, mapped: Int }
+
+pub Row is Fields
 
 pub fn Row.fresh_game(self) -> Journal { Journal { scale: @scale, number: @number } }
 

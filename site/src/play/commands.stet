@@ -10,13 +10,14 @@ import ./sounds
 import ./theater
 
 // An order that `repeats` is carried out again and again while its key is held.
-pub table Order | label: Str   | keys: Str | repeats: Bool | icon: icons.Drawing {
-  undo          | "Undo"       | "u"       | true          | icons.undo_2
-  undo_leap     | "Undo leap"  | "l"       | false         | icons.rewind
-  hint          | "Hint"       | "h"       | false         | icons.lightbulb
-  new_school    | "New school" | "n"       | false         | icons.school
-  mute          | "Mute"       | "m"       | false         | icons.volume_2
-  help          | "Help"       | "?"       | false         | icons.circle_question_mark
+pub table Order | label: Str    | keys: Str | repeats: Bool | icon: icons.Drawing {
+  undo          | "Undo"        | "u"       | true          | icons.undo_2
+  undo_leap     | "Undo leap"   | "l"       | false         | icons.rewind
+  hint          | "Hint"        | "h"       | false         | icons.lightbulb
+  new_school    | "New school"  | "n"       | false         | icons.school
+  report_card   | "Report card" | "r"       | false         | icons.graduation_cap
+  mute          | "Mute"        | "m"       | false         | icons.volume_2
+  help          | "Help"        | "?"       | false         | icons.circle_question_mark
 }
 
 pub const keyed: List<Command<Order>> = [Command { id: Order.undo, label: "Undo", keys: "mod+z" }]
@@ -27,7 +28,7 @@ pub fn is_possible(order: Order) -> Bool {
     :undo => not session.game.past.is_empty()
     :undo_leap => session.game.now.leaps > 0
     :hint => not session.game.is_won()
-    :new_school | :mute | :help => true
+    :new_school | :report_card | :mute | :help => true
   }
 }
 
@@ -39,6 +40,7 @@ pub fn carry_out(order: Order) {
     :undo_leap => session.undo_leap()
     :hint => give_or_follow_hint()
     :new_school => dialogs.open(:new_school)
+    :report_card => dialogs.open(:report_card)
     :mute => sounds.toggle()
     :help => dialogs.open(:help)
   }

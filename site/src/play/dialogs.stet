@@ -2,7 +2,7 @@
 import ./controls
 import ./session
 
-pub type Dialog = new_school | victory | help
+pub type Dialog = new_school | report_card | victory | help
 
 pub var current: Dialog? = none
 

@@ -37,21 +37,25 @@ pub live journal = @playthrough.journal
 pub live game = @playthrough.state.game
 pub live atlas = @playthrough.state.atlas
 pub live percent_mapped = @atlas.percent_of(@game.school.mappable)
+
+// Starting another game would lose something.
+pub live is_under_way = @game.now.steps > 0 and not @game.is_won()
 pub live grade = @playthrough.grade()
 pub var cells: List<Cell> = scenery.build(@game.school)
 
 live saved_card = storage.slot("report_card", Card())
 pub live report_card = @saved_card.value
 
-// This adds to the newest saved card, so it keeps whatever another tab has put there.
-fn enter_any_win() {
-  if not @game.is_won() { return }
-  won = @playthrough
-  @saved_card.change(card => card.enter(won))
+// This adds to the newest saved card, so it keeps whatever another tab has put there. If there was
+// no room for an earlier win, it tries that again.
+fn update_card() {
+  if not @game.is_won() and not @saved_card.has_failed { return }
+  played = @playthrough
+  @saved_card.change(card => card.enter(played))
 }
 
 // An earlier version of the page may have saved a won game, and had no card to put it on.
-task enter_saved_win { enter_any_win() }
+task enter_saved_win { update_card() }
 
 var attention = attention_on_opening()
 pub live walker = @attention.walker
@@ -78,6 +82,9 @@ pub fn range_of(who: Who) -> Range {
 pub fn begin(journal: Journal) {
   show(journal)
   @saved.set(@journal)
+
+  // The last game may have been taking up the room that the card needed.
+  update_card()
 }
 
 // Changes to the journal's game, without saving it.
@@ -86,7 +93,7 @@ pub fn show(journal: Journal) {
   @playthrough.change_to(journal)
   if not is_same_school { @cells = scenery.build(@game.school) }
   (@attention, @refused, @hint) = (attention_on_opening(), none, none)
-  enter_any_win()
+  update_card()
 }
 
 // Returns false if the move was refused, or the game is over. A key or a click `chooses` the pupil
@@ -109,7 +116,7 @@ pub fn play(who: Who, move: Move, chooses: Bool = false) -> Bool {
   }
 
   if @hint is some(given) and not given.holds_after(before.pair, @game) { @hint = none }
-  enter_any_win()
+  update_card()
   announce(who, before)
   true
 }

@@ -92,6 +92,7 @@ pub fn whereabouts(game: Game, who: Who) -> Text {
 }
 
 pub fn describe(result: Result) -> Text {
-  (leaps, steps) = (result.leaps.with_noun("leap", "leaps"), result.steps.with_noun("step", "steps"))
+  (leaps, steps) =
+    (result.leaps.with_noun("leap", "leaps"), result.steps.with_noun("step", "steps"))
   "{result.grade.title}, in {leaps} and {steps}"
 }

@@ -40,7 +40,7 @@ pub view NewSchool() {
           "From 1 to {highest_number}. Give a friend the size and number, and they’ll get the same school."
         </small>
       </label>
-      if session.game.now.steps > 0 and not session.game.is_won() {
+      if session.is_under_way {
         <p class="alert warning">"This ends your game in {session.journal.title()}."</p>
       }
       <footer>
