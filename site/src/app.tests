@@ -14,6 +14,15 @@ test "Help explains the rule, and the pupils' keys rest while it's open" {
   expect score(tab)[0] == "1 step"
 }
 
+test "Help explains leaps, par and grades, and lists each command once, with all its keys" {
+  tab = open_game()
+  tab.press("?")
+  expect tab.texts(css(".help li strong"))[4..] == ["A leap", "Par", "Grades"]
+  expect tab.texts(css(".shortcuts dt"))
+    == ["Undo", "Undo leap", "Hint", "New school", "Report card", "Mute", "Help"]
+  expect tab.texts(css(".shortcuts dd")) == ["U or Ctrl Z", "L", "H", "N", "R", "M", "?"]
+}
+
 test "Mute is remembered" {
   tab = open_game()
   expect tab.attribute("Mute", "aria-pressed") == "false"

@@ -11,4 +11,6 @@ p, ul { margin-block: 10px }
 }
 
 .reference { display: grid; grid-template-columns: 1fr 1fr; gap: 20px }
+.shortcuts > div { min-height: 0; padding-block: 3px }
+dd { color: var(--muted-foreground) }
 footer { display: flex; justify-content: end; margin-top: 12px }

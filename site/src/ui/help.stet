@@ -1,7 +1,7 @@
 // The dialog that explains the game.
 import widgets/dialog
 import widgets/shortcuts
-import ../play/commands
+import ../play/commands { Order }
 import ../play/dialogs
 import ./map_key { MapKey }
 
@@ -32,10 +32,35 @@ pub view Help() {
         "Juno with W A S D and Otis with the arrow keys. Or click a pupil on the map, and then a dot. "
         "Pointing at a dot shows what can be seen from there."
       </li>
+      <li>
+        <strong>"A leap "</strong>
+        "is a run of steps by one pupil, however long. Turning is free, and so is whatever you undo."
+      </li>
+      <li>
+        <strong>"Par "</strong>
+        "is the fewest leaps that can win the school. To match it, choose good places to watch from."
+      </li>
+      <li>
+        <strong>"Grades "</strong>
+        "are A at par, B at up to one and a half times par, and C beyond that. "
+        "A game that had a hint gets a Pass. Your best in each school goes on the report card."
+      </li>
     </ul>
     <div class="reference">
       <MapKey/>
-      <shortcuts.Sheet commands={commands.keyed}/>
+      <dl class="shortcuts">
+        for order in Order.all {
+          <div>
+            <dt>{order.label}</dt>
+            <dd>
+              for i, command in commands.keyed.filter(it => it.id == order) key i {
+                if i > 0 { " or " }
+                <shortcuts.KeyCaps keys={command.keys}/>
+              }
+            </dd>
+          </div>
+        }
+      </dl>
     </div>
     <footer><button class="primary" on.click={dialogs.close()}>"Play"</button></footer>
   </dialog.Dialog>
