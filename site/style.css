@@ -73,3 +73,27 @@ dialog, .toast { background: var(--slate) }
   .panes, .desk { gap: 6px }
   .desk { grid-template: "map map" minmax(0, 1fr) "juno otis" auto / 1fr 1fr }
 }
+
+/* On a phone on its side, each pupil has their view and their buttons at one end, under a thumb. */
+@media (width >= 600px) and (height < 560px) {
+  .game {
+    grid-template:
+      "header header header" auto
+      "left-view map right-view" minmax(0, 1fr)
+      "juno map otis" auto
+      "status status status" auto
+      / minmax(170px, 1fr) minmax(0, 1.9fr) minmax(170px, 1fr);
+    gap: 4px;
+    min-height: 300px;
+    padding: 4px 6px;
+  }
+
+  h1 { font-size: 0.9rem }
+  .game > header { grid-area: header; flex-wrap: nowrap; white-space: nowrap }
+  .game > header > ul { order: 0; width: auto }
+  .panes, .desk { display: contents }
+  .pane.juno { grid-area: left-view }
+  .pane.otis { grid-area: right-view }
+  .status-bar { grid-area: status }
+  .toasts { --toasts-inset: 0 0 auto 0 }
+}

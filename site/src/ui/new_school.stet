@@ -10,7 +10,7 @@ pub view NewSchool() {
   var scale = session.journal.scale
   var number = Number.of(1 + Random.below(highest_number))
 
-  <dialog.Dialog aria-label="New school" on.close={dialogs.close()}>
+  <dialog.Dialog class="new-school" aria-label="New school" on.close={dialogs.close()}>
     <form on.submit={if @number is some(chosen) { commands.start_school(@scale, chosen) }}>
       <h2>"New school"</h2>
       <fieldset>

@@ -74,7 +74,7 @@
 /* With no keyboard, a letter would mean nothing. */
 .arrow { display: none }
 
-@media (pointer: coarse), (width < 720px) {
+@media (pointer: coarse), (width < 720px), (height < 560px) {
   .cap, .key small { display: none }
   .arrow { display: flex }
 }
@@ -84,4 +84,13 @@
   .name { font-size: 1.05rem }
   .whereabouts { font-size: 0.7rem }
   .key { width: 48px; height: 42px }
+}
+
+@media (width >= 600px) and (height < 560px) {
+  .pad { gap: 1px; padding: 2px 2px 4px }
+  .name { font-size: 0.9rem; line-height: 1.2 }
+  .name small { padding-block: 0; font-size: 0.65rem }
+  .whereabouts { max-width: 100%; overflow: hidden; text-overflow: ellipsis; white-space: nowrap }
+  .keys { gap: 3px }
+  .key { height: 38px }
 }

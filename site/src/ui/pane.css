@@ -45,3 +45,7 @@ figcaption {
 @media (width < 720px) {
   figcaption { padding: 0 8px 2px 5px; font-size: min(2.5vw, 0.75rem); white-space: nowrap }
 }
+
+@media (width >= 600px) and (height < 560px) {
+  figcaption { padding: 0 8px 2px 5px; font-size: min(1.3vw, 0.75rem); white-space: nowrap }
+}

@@ -27,11 +27,16 @@ p { margin: 0 }
 strong { color: var(--gold) }
 
 /* Its height stays the same, so that the map never moves under a finger. */
-@media (width < 1150px) {
+@media (width < 1270px) {
   .status-bar { height: 46px; font-size: 0.85rem }
 }
 
 @media (width < 720px) {
   .status-bar { height: 64px; gap: 8px; padding: 3px 10px; font-size: 0.72rem }
   .score { flex-direction: column; gap: 0; font-size: 0.7rem; text-align: end }
+}
+
+@media (width >= 600px) and (height < 560px) {
+  .status-bar { height: 34px; gap: 8px; padding: 0 10px; font-size: 0.75rem }
+  .score { flex-direction: row; gap: 10px; font-size: 0.72rem }
 }

@@ -1,4 +1,10 @@
 h2 { color: var(--gold); font-size: 1.7rem }
 .stats { grid-template-columns: repeat(3, 1fr); margin-block: 16px }
 .grade dd { color: var(--gold) }
+.best { margin-bottom: 16px }
 footer { display: flex; flex-wrap: wrap; justify-content: end; gap: 8px }
+
+@media (width >= 600px) and (height < 560px) {
+  .victory { width: 40rem; max-width: calc(100vw - 1.5rem) }
+  .stats { grid-template-columns: repeat(6, 1fr); margin-block: 10px }
+}

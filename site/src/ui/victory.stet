@@ -8,7 +8,7 @@ import ../play/words
 pub view Victory() {
   live next = session.journal.sequel()
 
-  <dialog.Dialog aria-label="Swapped back" on.close={dialogs.close()}>
+  <dialog.Dialog class="victory" aria-label="Swapped back" on.close={dialogs.close()}>
     <h2>"Swapped back!"</h2>
     <p>"Juno and Otis have their own eyes again, just in time for lunch."</p>
     <dl class="stats">
