@@ -2,7 +2,7 @@
 import browser
 import ../rules/atlas { Atlas }
 import ../rules/grid { Direction, Square }
-import ../rules/plan { Barrier, Tile }
+import ../rules/plan { Barrier, Plan, Tile }
 import ../rules/room { Room }
 import ../rules/school { School }
 import ../scene/camera { Pixel }
@@ -82,16 +82,21 @@ pub fn paint_barriers(pen: CanvasRenderingContext2D, sheet: Sheet, school: Schoo
   }
 }
 
-// A name goes near its room's corridor side, where it doesn't cover a maze or a store.
 pub fn paint_names(pen: CanvasRenderingContext2D, sheet: Sheet, school: School, atlas: Atlas) {
   for room in school.rooms {
     if room.kind == :corridor or not atlas.has_found(room) { continue }
-    is_north = 2 * room.top + room.depth < school.plan.height
-    at = Pixel {
-      x: sheet.left + (F64(room.left) + F64(room.width) / 2.0) * sheet.size,
-      y: sheet.top + F64(room.top + if is_north { room.depth - 1 } else { 1 }) * sheet.size,
-    }
-
-    marks.label(pen, at, max(9.0, sheet.size * 0.52), white, room.kind.title, halo: ink.faded(0.8))
+    (at, size) = place_for_name(sheet, school.plan, room)
+    marks.label(pen, at, size, white, room.kind.title, halo: ink.faded(0.8))
   }
+}
+
+// A name goes just beyond its room's outer wall. If the map fills the canvas, it goes along that
+// wall, and its size still leaves the nearest dots clear.
+fn place_for_name(sheet: Sheet, plan: Plan, room: Room) -> (Pixel, F64) {
+  size = (sheet.size * 0.52).clamp(9.0, 12.0)
+  outset = min(size / 2.0 + 4.0, sheet.top + sheet.size - size / 2.0 - 1.0)
+  is_north = 2 * room.top + room.depth < plan.height
+  wall = sheet.top + F64(if is_north { room.top } else { room.top + room.depth }) * sheet.size
+  x = sheet.left + (F64(room.left) + F64(room.width) / 2.0) * sheet.size
+  (Pixel { x, y: if is_north { wall - outset } else { wall + outset } }, size)
 }

@@ -121,3 +121,12 @@ test "walls, windows, swing doors and screens each have their color, and a doorw
   expect (door.r, door.g, door.b) == (240, 48, 79)
   expect (screen.r, screen.g, screen.b) == (47, 107, 63)
 }
+
+// A name has white letters and a dark edge, and the lab's lit floor has neither.
+test "a room's name is by its outer wall, and not among its dots" {
+  set_time_limit(120s)
+  tab = open_game()
+  across = List.filled_by(20, i => 8.6 + F64(i) * 0.04)
+  expect across.all(x => 500 < brightness(map_color(tab, x, 9.38)) < 700)
+  expect across.any(x => brightness(map_color(tab, x, 14.55)) > 600)
+}
