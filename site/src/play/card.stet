@@ -35,7 +35,21 @@ pub fn Card.row_for(self, journal: Journal) -> Row? {
 
 // Puts the game on the card, if it stands won. Nothing else changes a card.
 pub fn Card.enter(edit self, playthrough: Playthrough) {
-  win = row_of(playthrough) else return
+  spec game = playthrough.state.game
+  claim is_win(game.school.plan, game.now) or identical(self, old self)
+  claim if row_of(playthrough) returns some(win) { has_taken_in(old @rows, @rows, win) }
+
+  // No play ever worsens or removes a result.
+  claim every before in old @rows {
+    any row in @rows { is_no_worse(row, before) }
+  }
+
+  if row_of(playthrough) is some(win) { @add(win) }
+}
+
+fn Card.add(edit self, win: Row) {
+  claim has_taken_in(old @rows, @rows, win)
+
   at = @rows.find_where(row => row.place() >= win.place()) else @rows.size
   if at == @rows.size or @rows[at].place() != win.place() {
     @rows.insert(at, win)
@@ -49,6 +63,16 @@ pub fn Card.enter(edit self, playthrough: Playthrough) {
 
 // The row that this game would have on an empty card.
 fn row_of(playthrough: Playthrough) -> Row? {
+  spec won = playthrough.state.game
+  claim (result is not none) == is_win(won.school.plan, won.now)
+  claim if result is some(row) {
+    row.fresh_game().is_in_school_of(playthrough.journal)
+      and row.par == won.school.par()
+      and (row.best.leaps, row.best.steps) == (won.now.leaps, won.now.steps)
+      and row.best.grade == playthrough.grade()
+      and row.mapped == playthrough.state.atlas.percent_of(won.school.mappable)
+  }
+
   (game, atlas) = (playthrough.state.game, playthrough.state.atlas)
   Row {
     scale: playthrough.journal.scale,
@@ -57,4 +81,35 @@ fn row_of(playthrough: Playthrough) -> Row? {
     best: Result { grade: try playthrough.grade(), leaps: game.now.leaps, steps: game.now.steps },
     mapped: atlas.percent_of(game.school.mappable),
   }
+}
+
+// The card now has the win or a better one, has lost nothing, and has made nothing up.
+spec fn has_taken_in(before: [Row], after: [Row], win: Row) -> Bool {
+  (any row in after { is_no_worse(row, win) })
+    and (every earlier in before {
+      any row in after { is_no_worse(row, earlier) }
+    })
+    and every row in after {
+      row == win or before.has(row) or any earlier in before { is_made_of(row, earlier, win) }
+    }
+}
+
+spec fn is_no_worse(row: Row, other: Row) -> Bool {
+  (a, b) = (row.best, other.best)
+  (row.scale, row.number) == (other.scale, other.number)
+    and row.mapped >= other.mapped
+    and if a.grade != b.grade {
+      a.grade == :a or b.grade == :pass or (a.grade, b.grade) == (:b, :c)
+    } else {
+      a.leaps < b.leaps or (a.leaps == b.leaps and a.steps <= b.steps)
+    }
+}
+
+// The result is all from one of the two, and so is the map's figure.
+spec fn is_made_of(row: Row, earlier: Row, win: Row) -> Bool {
+  row.place() == earlier.place()
+    and row.place() == win.place()
+    and row.par == earlier.par
+    and (row.best == earlier.best or row.best == win.best)
+    and (row.mapped == earlier.mapped or row.mapped == win.mapped)
 }

@@ -20,9 +20,11 @@ pub table Order | label: Str    | keys: Str | repeats: Bool | icon: icons.Drawin
   help          | "Help"        | "?"       | false         | icons.circle_question_mark
 }
 
-pub const keyed: List<Command<Order>> =
-  Order.all.map(order => Command { id: order, label: order.label, keys: order.keys })
-    + [Command { id: Order.undo, label: "Undo", keys: "mod+z" }]
+pub const keyed: List<Command<Order>> = Order.all.map(order => Command {
+  id: order,
+  label: order.label,
+  keys: order.keys,
+}) + [Command { id: Order.undo, label: "Undo", keys: "mod+z" }]
 
 pub fn is_possible(order: Order) -> Bool {
   match order {

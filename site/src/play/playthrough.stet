@@ -2,7 +2,7 @@
 import ../architect/architect
 import ../architect/layout { Scale }
 import ../rules/atlas { Atlas }
-import ../rules/game { Game, Move, is_win }
+import ../rules/game { Game, Move, is_win, scene_at }
 import ../rules/grade { Grade }
 import ../rules/grid { Square }
 import ../rules/pair { Refusal, Who, is_allowed }
@@ -79,19 +79,29 @@ pub fn Playthrough.record(edit self, entry: Entry, attention: Attention) -> igno
 // Records Undos until the count of leaps has dropped by one.
 pub fn Playthrough.undo_leap(edit self, attention: Attention) {
   spec before = old @state.game
-  claim if before.now.leaps == 0 { identical(self, old self) }
+  claim if before.now.leaps <= 0 { identical(self, old self) }
 
   // It goes back to just before the leap's first step, and no further.
   claim if before.now.leaps > 0 {
-    kept = @state.game.past.size
-    @state.game.now.leaps == before.now.leaps - 1
-      and kept < before.past.size
-      and @state.game.past + [@state.game.now] == before.past[..kept + 1]
-      and every i in kept + 1..before.past.size { before.past[i].leaps == before.now.leaps }
+    @state.game.now.leaps == before.now.leaps - 1 and is_undone_from(before, @state.game)
   }
 
   leaps = copy @state.game.now.leaps
-  while leaps > 0 and @state.game.now.leaps == leaps { @record(:undo, attention) }
+  while leaps > 0 and @state.game.now.leaps == leaps {
+    invariant leaps > 0 or identical(self, old self)
+    invariant is_undone_from(before, @state.game) and leaps - 1 <= @state.game.now.leaps <= leaps
+
+    @record(:undo, attention)
+  }
+}
+
+// The game is at one of its earlier scenes, and all that were undone belong to its last leap.
+spec fn is_undone_from(before: Game, game: Game) -> Bool {
+  kept = game.past.size
+  kept <= before.past.size
+    and game.past == before.past[..kept]
+    and game.now == scene_at(before.past, before.now, kept)
+    and every i in kept + 1..before.past.size { before.past[i].leaps == before.now.leaps }
 }
 
 // The grade that the game has earned, if it stands won.

@@ -1,7 +1,6 @@
 import ../architect/architect
 import ../architect/layout { Scale }
 import ./game { Game }
-import ./grid { Direction }
 import ./pair { are_side_by_side, refusal }
 import ./school { Equipment, School }
 import ./search { Search }

@@ -1,4 +1,5 @@
 // A game in progress: how the pupils stand, what they've found, and how they got there.
+import ./countdown { steps_are_known }
 import ./grid { Direction }
 import ./pair { Pair, Refusal, Who, are_together, is_allowed, is_safe, no_step_strands }
 import ./plan { Plan }
@@ -60,14 +61,14 @@ pub spec fn is_win(plan: Plan, scene: Scene) -> Bool {
 
 // One move can lead from the first scene to the second. Equipment goes only to someone who stands
 // on it.
-spec fn leads_to(plan: Plan, before: Scene, after: Scene) -> Bool {
+pub spec fn leads_to(plan: Plan, before: Scene, after: Scene) -> Bool {
   (after.pair == before.pair or is_step(plan, before.pair, after.pair))
     and counts_leaps(before, after)
     and every piece in before.missing { after.missing.has(piece) or after.pair.has(piece.square) }
 }
 
 // The count rises when the pupil who changes squares isn't the one who did so last, and only then.
-spec fn counts_leaps(before: Scene, after: Scene) -> Bool {
+pub spec fn counts_leaps(before: Scene, after: Scene) -> Bool {
   if after.pair == before.pair {
     return after.leaps == before.leaps and after.leaper == before.leaper
   }
@@ -77,9 +78,9 @@ spec fn counts_leaps(before: Scene, after: Scene) -> Bool {
     and after.leaps == before.leaps + if before.leaper == stepper { 0 } else { 1 }
 }
 
-// What's missing is the school's own, and isn't under a pupil's feet.
-spec fn fits(school: School, scene: Scene) -> Bool {
-  every piece in scene.missing {
+// What's missing is the school's own, and isn't under a pupil's feet. The countdown has the scene.
+pub spec fn fits(school: School, scene: Scene) -> Bool {
+  school.countdown.knows(scene.pair, scene.missing) and every piece in scene.missing {
     not scene.pair.has(piece.square) and any cache in school.caches { cache.piece == piece }
   }
 }
@@ -177,6 +178,7 @@ pub fn Game.play(edit self, who: Who, move: Move) -> Refusal? {
   if move.heading(next.facing(who)) is some(direction) {
     if pair.refusal(@school.plan, next.pair, who, direction) is some(refusal) { return refusal }
     proof no_step_strands(@school.plan, next.pair, who, direction)
+    proof steps_are_known(@school.countdown, next.pair, next.missing, who, direction)
     next.pair = next.pair.stepped(who, direction)
     next.missing = @now.missing.filter(piece => not next.pair.has(piece.square))
     next.steps += 1

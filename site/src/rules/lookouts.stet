@@ -1,9 +1,10 @@
 // The pair's positions, grouped by where a leap can go. A lookout is a square to watch from, along
 // with one stretch of floor that the friend can walk while they're watched from there.
-import ./grid { Square }
-import ./pair { Pair, Who, are_side_by_side }
+import ./floor { can_step, floors_agree, is_floor }
+import ./grid { Direction, Square }
+import ./pair { Pair, Who, are_side_by_side, are_together, is_allowed, is_safe }
 import ./plan { Plan }
-import ./range { Range }
+import ./range { floor_of }
 
 // A position during a leap. The rules treat the pupils alike, so it doesn't say which is which.
 pub data Stance { walker: Square, watcher: Square }
@@ -13,53 +14,200 @@ pub fn Stance.of(pair: Pair, walker: Who) -> Stance {
 }
 
 pub fn Stance.handed_over(self) -> Stance { Stance { walker: @watcher, watcher: @walker } }
-
 pub fn Stance.pair(self) -> Pair { Pair { juno: @walker, otis: @watcher } }
 
 pub data Lookout {
-  floor: Set<Square>,
+  watcher: Square,
+  floor: List<Square>,
   // The numbers of the lookouts that the next leap can have, one for each square of the floor.
-  handovers: List<Size>,
+  handovers: List<Size> = [],
   // The walker can get to the watcher's side.
-  can_meet: Bool,
+  can_meet: Bool = false,
 }
 
-pub type Lookouts { pub readonly all: List<Lookout>, numbers: Map<Stance, Size> }
+pub type Lookouts {
+  pub readonly plan: Plan,
+  pub readonly all: List<Lookout>,
+  pub readonly numbers: Map<Stance, Size>,
+}
+  claim are_numbered(@plan, @all, @numbers)
+  claim every lookout in @all { is_linked(@plan, lookout, @numbers) }
 
 // Finds every lookout that the pupils can get to.
 pub fn Lookouts.new(plan: Plan, start: Pair) -> Lookouts {
-  var groups = List<List<Stance>>(), numbers = Map<Stance, Size>(), next: Size = 0
-  add_group(plan, edit groups, edit numbers, Stance.of(start, :juno))
-  while next < groups.size {
-    for stance in copy groups[next] {
-      add_group(plan, edit groups, edit numbers, stance.handed_over())
-    }
+  proved require is_safe(plan, start)
+  claim identical(result.plan, plan) and result.numbers.has(Stance.of(start, :juno))
 
+  var all = List<Lookout>(), numbers = Map<Stance, Size>(), next: Size = 0
+  add_lookout(plan, edit all, edit numbers, Stance.of(start, :juno))
+  while next < all.size {
+    invariant are_numbered(plan, all, numbers) and numbers.has(Stance.of(start, :juno))
+    invariant next <= all.size and every i in 0..next { is_linked(plan, all[i], numbers) }
+
+    link(plan, edit all, edit numbers, next)
     next += 1
   }
 
-  all = groups.map(group => Lookout {
-    floor: Set.of(group.map(stance => stance.walker)),
-    handovers: group.map(stance => numbers[stance.handed_over()]),
-    can_meet: group.any(stance => are_side_by_side(plan, stance.pair())),
-  })
-
-  Lookouts { all, numbers }
+  Lookouts { plan, all, numbers }
 }
 
-pub fn Lookouts.number_of(self, stance: Stance) -> Size { @numbers[stance] }
+// Works out what can follow a leap from this lookout, and adds any lookouts that are new.
+fn link(plan: Plan, edit all: List<Lookout>, edit numbers: Map<Stance, Size>, number: Size) {
+  proved require are_numbered(plan, all, numbers) and number < all.size
+  claim are_numbered(plan, all, numbers) and keeps(old numbers, numbers)
+  claim all.size >= (old all).size and every i in 0..number { all[i] == (old all)[i] }
+  claim is_linked(plan, all[number], numbers)
 
-// Gives the next number to all the stances that a leap can reach from this one, unless they have
-// one.
-fn add_group(
+  (watcher, floor) = (copy all[number].watcher, copy all[number].floor)
+  var handovers = List<Size>()
+  for done, square in floor {
+    invariant are_numbered(plan, all, numbers) and keeps(old numbers, numbers)
+    invariant all.size >= (old all).size and every i in 0..=number { all[i] == (old all)[i] }
+    invariant handovers.size == done and every i in 0..done {
+      numbers.get(Stance { walker: watcher, watcher: floor[i] }) == handovers[i]
+    }
+
+    proof floors_agree(plan, watcher, floor, floor, square)
+    handovers.push(add_lookout(plan, edit all, edit numbers, Stance {
+      walker: watcher,
+      watcher: square,
+    }))
+  }
+
+  can_meet = floor.any(square => are_side_by_side(plan, Pair { juno: square, otis: watcher }))
+  all[number] = Lookout { watcher, floor, handovers, can_meet }
+}
+
+// Returns the number of the stance's lookout, which is added if it's new.
+fn add_lookout(
   plan: Plan,
-  edit groups: List<List<Stance>>,
+  edit all: List<Lookout>,
   edit numbers: Map<Stance, Size>,
   first: Stance,
+) -> ignorable Size {
+  proved require are_numbered(plan, all, numbers) and is_safe(plan, first.pair())
+  claim are_numbered(plan, all, numbers) and keeps(old numbers, numbers)
+  claim all.size >= (old all).size and every i in 0..(old all).size { all[i] == (old all)[i] }
+  claim numbers.get(first) == result
+
+  if numbers.get(first) is some(known) { return known }
+  (number, watcher, floor) = (all.size, first.watcher, floor_of(plan, first.pair(), :juno))
+  prove every walker in floor { not numbers.has(Stance { walker, watcher }) } by {
+    is_all_new(plan, all, numbers, first, floor, walker)
+  }
+
+  give_number(edit numbers, watcher, floor, number)
+  prove keeps(old numbers, numbers)
+  prove is_floor(plan, watcher, floor)
+  prove every lookout in all { is_floor(plan, lookout.watcher, lookout.floor) }
+  all.push(Lookout { watcher, floor })
+  prove every i in 0..number { all[i] == (old all)[i] }
+  prove every lookout in all { is_floor(plan, lookout.watcher, lookout.floor) }
+  number
+}
+
+fn give_number(edit numbers: Map<Stance, Size>, watcher: Square, floor: [Square], number: Size) {
+  claim every walker in floor { numbers.get(Stance { walker, watcher }) == number }
+  claim every stance: Stance {
+    (stance.watcher == watcher and floor.has(stance.walker))
+      or numbers.get(stance) == (old numbers).get(stance)
+  }
+
+  for walker in floor { numbers[Stance { walker, watcher }] = number }
+}
+
+proof fn is_all_new(
+  plan: Plan,
+  all: [Lookout],
+  numbers: Map<Stance, Size>,
+  first: Stance,
+  floor: [Square],
+  walker: Square,
 ) {
-  if numbers.has(first) { return }
-  floor = [first.walker] + Range(plan, first.pair(), :juno).squares()
-  group = floor.map(walker => Stance { walker, watcher: first.watcher })
-  for stance in group { numbers[stance] = groups.size }
-  groups.push(group)
+  require are_numbered(plan, all, numbers) and not numbers.has(first)
+  require is_floor(plan, first.watcher, floor) and floor.has(first.walker) and floor.has(walker)
+  claim not numbers.has(Stance { walker, watcher: first.watcher })
+
+  if numbers.get(Stance { walker, watcher: first.watcher }) is some(other) {
+    floors_agree(plan, first.watcher, floor, all[other].floor, walker)
+    prove all[other].floor.has(first.walker)
+  }
+}
+
+// A stance has a lookout's number exactly when it's on that lookout's floor.
+spec fn are_numbered(plan: Plan, all: [Lookout], numbers: Map<Stance, Size>) -> Bool {
+  (every stance, number in numbers {
+    number < all.size
+      and all[number].watcher == stance.watcher
+      and all[number].floor.has(stance.walker)
+  })
+    and every number, lookout in all {
+      is_floor(plan, lookout.watcher, lookout.floor) and every walker in lookout.floor {
+        numbers.get(Stance { walker, watcher: lookout.watcher }) == number
+      }
+    }
+}
+
+pub spec fn is_linked(plan: Plan, lookout: Lookout, numbers: Map<Stance, Size>) -> Bool {
+  lookout.handovers.size == lookout.floor.size
+    and (every i, square in lookout.floor {
+      numbers.get(Stance { walker: lookout.watcher, watcher: square }) == lookout.handovers[i]
+    })
+    and lookout.can_meet == any square in lookout.floor {
+      are_together(plan, Pair { juno: square, otis: lookout.watcher })
+    }
+}
+
+spec fn keeps(before: Map<Stance, Size>, after: Map<Stance, Size>) -> Bool {
+  every stance, number in before { after.get(stance) == number }
+}
+
+// What a lookout's record says of each stance that has its number.
+pub proof fn lookout_of(lookouts: Lookouts, stance: Stance) {
+  require lookouts.numbers.has(stance)
+
+  spec number = lookouts.numbers[stance]
+  claim number < lookouts.all.size
+
+  spec lookout = lookouts.all[number]
+  claim lookout.watcher == stance.watcher and lookout.floor.has(stance.walker)
+  claim is_floor(lookouts.plan, stance.watcher, lookout.floor)
+    and is_safe(lookouts.plan, stance.pair())
+  claim every walker in lookout.floor {
+    lookouts.numbers.get(Stance { ..stance, walker }) == number
+  }
+
+  claim lookouts.numbers.get(stance.handed_over()) is some(next) and lookout.handovers.has(next)
+  claim is_linked(lookouts.plan, lookout, lookouts.numbers)
+
+  floors_agree(lookouts.plan, stance.watcher, lookout.floor, lookout.floor, stance.walker)
+}
+
+// No step leaves the lookouts, or changes the one that its leap is watched from.
+pub proof fn step_keeps_lookout(lookouts: Lookouts, pair: Pair, who: Who, direction: Direction) {
+  require lookouts.numbers.has(Stance.of(pair, who))
+    and is_allowed(lookouts.plan, pair, who, direction)
+
+  spec after = pair.stepped(who, direction)
+  claim lookouts.numbers.get(Stance.of(after, who)) == lookouts.numbers.get(Stance.of(pair, who))
+  claim lookouts.numbers.has(Stance.of(after, who.friend()))
+
+  lookout_of(lookouts, Stance.of(pair, who))
+  prove can_step(lookouts.plan, pair.square(who.friend()), pair.square(who), direction)
+  prove lookouts.all[lookouts.numbers[Stance.of(pair, who)]].floor.has(after.square(who))
+  lookout_of(lookouts, Stance.of(after, who))
+}
+
+// Whichever square a floor is worked out from, it's the lookout's.
+pub proof fn lookout_has_floor(lookouts: Lookouts, plan: Plan, stance: Stance, floor: [Square]) {
+  require lookouts.numbers.has(stance) and identical(plan, lookouts.plan)
+  require is_floor(plan, stance.watcher, floor) and floor[0] == stance.walker
+  claim every square: Square {
+    floor.has(square) == lookouts.all[lookouts.numbers[stance]].floor.has(square)
+  }
+
+  spec lookout = lookouts.all[lookouts.numbers[stance]]
+  prove lookout.watcher == stance.watcher and lookout.floor.has(stance.walker)
+  prove is_floor(lookouts.plan, lookout.watcher, lookout.floor)
+  floors_agree(lookouts.plan, lookout.watcher, floor, lookout.floor, stance.walker)
 }

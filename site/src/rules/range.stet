@@ -1,6 +1,7 @@
 // Everywhere that one pupil can walk while their friend stands still.
+import ./floor { can_step, is_closed, is_floor, is_joined }
 import ./grid { Direction, Square }
-import ./pair { Pair, Who, is_allowed, refusal }
+import ./pair { Pair, Who, is_allowed, is_safe, refusal }
 import ./plan { Plan }
 
 // Each square has the last step of a shortest way to it.
@@ -9,17 +10,18 @@ pub type Range { pub readonly who: Who, last_steps: Map<Square, Direction> }
 pub fn Range.new(plan: Plan, start: Pair, who: Who) -> Range {
   require plan.has(start.juno) and plan.has(start.otis)
   claim result.who == who and is_sound(plan, start, result) and is_complete(plan, start, result)
+  claim is_ordered(start, result)
 
   var range = Range.nowhere(who), queue: List<Pair> = [start], next: Size = 0
   while next < queue.size {
     invariant range.who == who and is_sound(plan, start, range) and lists(start, range, queue)
-    invariant next <= queue.size
+    invariant next <= queue.size and is_ordered(start, range)
     invariant every i in 0..next { is_explored(plan, start, range, queue[i].square(who)) }
 
     pair = copy queue[next]
     for tried, direction in Direction.all {
       invariant range.who == who and is_sound(plan, start, range) and lists(start, range, queue)
-      invariant next < queue.size and queue[next] == pair
+      invariant next < queue.size and queue[next] == pair and is_ordered(start, range)
       invariant every i in 0..next { is_explored(plan, start, range, queue[i].square(who)) }
       invariant every earlier in Direction.all[..tried] {
         is_tried(plan, start, range, pair.square(who), earlier)
@@ -45,8 +47,32 @@ pub fn Range.nowhere(who: Who) -> Range { Range { who, last_steps: Map() } }
 // The pupil's own square doesn't count.
 pub fn Range.has(self, square: Square) -> Bool { @last_steps.has(square) }
 
-// The nearest come first.
-pub fn Range.squares(self) -> List<Square> { @last_steps.keys() }
+// The pupil's own square and then the rest of their range, with the nearest first.
+pub fn floor_of(plan: Plan, start: Pair, who: Who) -> List<Square> {
+  proved require is_safe(plan, start)
+  claim is_floor(plan, start.square(who.friend()), result) and result[0] == start.square(who)
+  claim every square in result[1..] { Range(plan, start, who).has(square) }
+
+  range = Range(plan, start, who)
+  floor = [start.square(who)] + range.last_steps.keys()
+  spec watcher = start.square(who.friend())
+  prove every square: Square { floor.has(square) == is_reached(start, range, square) }
+  prove every square: Square {
+    every direction: Direction {
+      can_step(plan, watcher, square, direction)
+        == is_allowed(plan, placed(start, who, square), who, direction)
+    }
+  }
+
+  prove is_closed(plan, watcher, floor)
+  prove every i in 1..floor.size { is_joined(plan, watcher, floor, i) } by {
+    spec direction = range.last_steps[floor[i]]
+    prove floor[..i].has(floor[i].next(direction.opposite()))
+    prove can_step(plan, watcher, floor[i].next(direction.opposite()), direction)
+  }
+
+  floor
+}
 
 // This is empty if the square is out of range.
 pub fn Range.steps_to(self, goal: Square) -> List<Direction> {
@@ -54,7 +80,7 @@ pub fn Range.steps_to(self, goal: Square) -> List<Direction> {
 }
 
 // The squares on the way, beginning with the pupil's own.
-fn Range.trail_to(self, goal: Square) -> List<Square> {
+pub fn Range.trail_to(self, goal: Square) -> List<Square> {
   claim is_trail(self, result, goal) and not @has(result[0])
 
   var trail: List<Square> = [goal]
@@ -107,7 +133,7 @@ pub proof fn walks_end_on_dots(
   }
 }
 
-spec fn placed(pair: Pair, who: Who, square: Square) -> Pair {
+pub spec fn placed(pair: Pair, who: Who, square: Square) -> Pair {
   if who == :juno { Pair { ..pair, juno: square } } else { Pair { ..pair, otis: square } }
 }
 
@@ -133,6 +159,15 @@ spec fn is_sound(plan: Plan, start: Pair, range: Range) -> Bool {
     plan.has(square)
       and is_reached(start, range, from)
       and is_allowed(plan, placed(start, range.who, from), range.who, direction)
+  }
+}
+
+// Each square is reached from one that was found before it.
+spec fn is_ordered(start: Pair, range: Range) -> Bool {
+  squares = range.last_steps.keys()
+  every i, square in squares {
+    from = square.next(range.last_steps[square].opposite())
+    from == start.square(range.who) or squares[..i].has(from)
   }
 }
 

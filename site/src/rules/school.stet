@@ -39,6 +39,7 @@ pub type School {
   claim every cache in @caches { not @start.has(cache.piece.square) }
   claim is_route(@plan, @reunion) and @reunion[0] == @start
   claim are_together(@plan, @reunion[@reunion.size - 1])
+  claim identical(@countdown.lookouts.plan, @plan) and @countdown.knows(@start, @pieces())
 
 spec fn can_get(plan: Plan, start: Pair, cache: Cache) -> Bool {
   opaque

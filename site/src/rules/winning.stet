@@ -45,7 +45,7 @@ spec fn is_at(game: Game, pair: Pair) -> Bool {
 }
 
 // It's the same game, with nothing undone and nothing put back.
-spec fn goes_on_from(before: Game, after: Game) -> Bool {
+pub spec fn goes_on_from(before: Game, after: Game) -> Bool {
   identical(after.school, before.school)
     and after.past.size >= before.past.size
     and every i in 0..=before.past.size {
