@@ -88,7 +88,6 @@ pub fn Playthrough.undo_leap(edit self, attention: Attention) {
 
   leaps = copy @state.game.now.leaps
   while leaps > 0 and @state.game.now.leaps == leaps {
-    invariant leaps > 0 or identical(self, old self)
     invariant is_undone_from(before, @state.game) and leaps - 1 <= @state.game.now.leaps <= leaps
 
     @record(:undo, attention)

@@ -161,14 +161,6 @@ proof fn stays_settled(
 ) {
   require is_settled(lookouts, before, missing, row) and keeps(before, after)
   claim is_settled(lookouts, after, missing, row)
-
-  prove every piece in missing {
-    after.get(without(missing, piece.square)) == before.get(without(missing, piece.square))
-  }
-
-  prove every i in 0..lookouts.size { follows_rule(after, missing, row, lookouts[i], i) } by {
-    prove follows_rule(before, missing, row, lookouts[i], i)
-  }
 }
 
 // The squares that the walker can get to in this leap.
@@ -185,7 +177,6 @@ proof fn fetching_is_free(countdown: Countdown, stance: Stance, missing: [Piece]
   claim countdown.covers(stance, rest) and rest.size < missing.size
   claim countdown.count(stance, rest) == countdown.count(stance, missing)
 
-  lookout_of(countdown.lookouts, stance)
   spec number = countdown.lookouts.numbers[stance]
   prove is_settled(countdown.lookouts.all, countdown.counts, missing, countdown.counts[missing])
   prove follows_rule(
@@ -222,7 +213,6 @@ pub proof fn leap_ends(countdown: Countdown, stance: Stance, missing: [Piece]) {
     }
   }
 
-  lookout_of(countdown.lookouts, stance)
   spec number = countdown.lookouts.numbers[stance]
   spec lookout = countdown.lookouts.all[number]
   prove is_settled(countdown.lookouts.all, countdown.counts, missing, countdown.counts[missing])
@@ -269,7 +259,6 @@ pub proof fn handover_costs_a_leap(countdown: Countdown, stance: Stance, missing
   claim countdown.count(stance, missing) <= 1 + countdown.count(stance.handed_over(), missing)
   decreases missing.size
 
-  lookout_of(countdown.lookouts, stance)
   if missing.first_where(it => countdown.floor(stance).has(it.square)) is some(piece) {
     fetching_is_free(countdown, stance, missing, piece)
     handover_costs_a_leap(countdown, stance, without(missing, piece.square))

@@ -54,6 +54,7 @@ pub proof fn floors_agree(plan: Plan, watcher: Square, a: [Square], b: [Square],
     goes_with_first(plan, watcher, a, b, i)
   }
 
+  // The same goes the other way round.
   prove every i in 0..b.size { a.has(b[i]) == a.has(b[0]) } by {
     goes_with_first(plan, watcher, b, a, i)
   }
@@ -81,6 +82,5 @@ proof fn goes_with_first(plan: Plan, watcher: Square, floor: [Square], closed: [
   } by {
     goes_with_first(plan, watcher, floor, closed, earlier)
     no_step_strands(plan, Pair { juno: floor[earlier], otis: watcher }, :juno, direction)
-    prove can_step(plan, watcher, floor[i], direction.opposite())
   }
 }

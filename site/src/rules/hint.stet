@@ -1,7 +1,7 @@
 // Says what to do next, from wherever the pupils have got to.
 import ./game { Game, is_win }
 import ./grid { Square }
-import ./lookouts { Stance, lookout_of }
+import ./lookouts { Stance }
 import ./pair { Pair, Who, are_side_by_side }
 import ./par { best_walker, finish_with, has_somewhere_to_go, is_good, is_good_end }
 import ./range { Range, floor_of }
@@ -58,8 +58,6 @@ fn ends_leap_well(game: Game, who: Who, square: Square) -> Bool {
   (countdown, missing) = (game.school.countdown, game.now.missing)
   here = Stance.of(game.now.pair, who)
   there = Stance { ..here, walker: square }
-  proof lookout_of(countdown.lookouts, here)
-  proof lookout_of(countdown.lookouts, there)
   (missing.is_empty() and are_side_by_side(game.school.plan, there.pair()))
     or countdown.leaps_after(there.handed_over(), missing) < countdown.leaps_after(here, missing)
 }

@@ -41,6 +41,7 @@ pub fn Lookouts.new(plan: Plan, start: Pair) -> Lookouts {
   var all = List<Lookout>(), numbers = Map<Stance, Size>(), next: Size = 0
   add_lookout(plan, edit all, edit numbers, Stance.of(start, :juno))
   while next < all.size {
+    // Every lookout is whole from when it's added, and those before `next` are linked too.
     invariant are_numbered(plan, all, numbers) and numbers.has(Stance.of(start, :juno))
     invariant next <= all.size and every i in 0..next { is_linked(plan, all[i], numbers) }
 

@@ -7,10 +7,9 @@ import ./grid { Direction, Square }
 import ./hint { Hint, hint_for, leaps_with }
 import ./lookouts { Stance, lookout_has_floor, lookout_of, step_keeps_lookout }
 import ./pair { Pair, Who, are_together, is_allowed, is_safe }
-import ./plan { Plan, barriers_are_shared }
+import ./plan { Plan }
 import ./range { Range, dots_can_be_walked_to, is_walk, placed }
 import ./school { School }
-import ./search { is_step }
 import ./winning { goes_on_from }
 
 // No school is ever won in fewer leaps than its par.
@@ -38,7 +37,6 @@ pub fn win_by_hints(edit game: Game) {
 
   most = 2 * min(leaps_with(game, :juno), leaps_with(game, :otis)) + game.now.missing.size + 2
   for given in 0..most {
-    invariant goes_on_from(old game, game)
     invariant best_finish(game.school, game.now) == best_finish(game.school, old game.now)
     invariant is_win(game.school.plan, game.now) or hints_left(game.school, game.now) < most - given
 
@@ -168,15 +166,7 @@ proof fn hint_makes_progress(school: School, before: Scene, after: Scene, hint: 
   require has_walked(school, before, after, hint.who, hint.square)
   claim is_win(school.plan, after) or hints_left(school, after) < hints_left(school, before)
 
-  if not is_win(school.plan, after) {
-    meeting_is_mutual(school.plan, after.pair, hint.who)
-    less_is_no_worse(
-      school.countdown,
-      Stance.of(after.pair, hint.who.friend()),
-      before.missing,
-      after.missing,
-    )
-  }
+  if not is_win(school.plan, after) { meeting_is_mutual(school.plan, after.pair, hint.who) }
 }
 
 // The best walker never has to stay where they are.
@@ -221,7 +211,6 @@ proof fn no_move_gains(school: School, before: Scene, after: Scene) {
   } else {
     spec who = if after.pair.juno != before.pair.juno { Who.juno } else { Who.otis }
     spec direction = heading(before.pair.square(who), after.pair.square(who))
-    step_is_known(school.plan, before.pair, after.pair, who, direction)
     step_keeps_finish(school, before, after, who, direction)
   }
 }
@@ -232,13 +221,6 @@ spec fn heading(from: Square, to: Square) -> Direction {
   }
 
   if to.y > from.y { :south } else { :north }
-}
-
-proof fn step_is_known(plan: Plan, before: Pair, after: Pair, who: Who, direction: Direction) {
-  require is_safe(plan, before) and is_step(plan, before, after)
-  require (who == :juno) == (after.juno != before.juno)
-  require direction == heading(before.square(who), after.square(who))
-  claim is_allowed(plan, before, who, direction) and after == before.stepped(who, direction)
 }
 
 // Once a pupil has stepped, it doesn't matter where they've got to, or what they picked up.
@@ -280,10 +262,4 @@ proof fn step_keeps_finish(
 proof fn meeting_is_mutual(plan: Plan, pair: Pair, who: Who) {
   require is_safe(plan, pair)
   claim are_together(plan, pair) == are_together(plan, Stance.of(pair, who).pair())
-
-  prove every side: Direction {
-    plan.barrier(pair.juno, side) == plan.barrier(pair.juno.next(side), side.opposite())
-  } by {
-    barriers_are_shared(plan, pair.juno, side)
-  }
 }
