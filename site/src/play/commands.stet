@@ -20,11 +20,10 @@ pub table Order | label: Str    | keys: Str | repeats: Bool | icon: icons.Drawin
   help          | "Help"        | "?"       | false         | icons.circle_question_mark
 }
 
-pub const keyed: List<Command<Order>> = Order.all.map(order => Command {
-  id: order,
-  label: order.label,
-  keys: order.keys,
-}) + [Command { id: Order.undo, label: "Undo", keys: "mod+z" }]
+fn Order.command(self) -> Command<Order> { Command { id: self, label: @label, keys: @keys } }
+
+pub const keyed: List<Command<Order>> =
+  Order.all.map(order => order.command()) + [Command { ..Order.undo.command(), keys: "mod+z" }]
 
 pub fn is_possible(order: Order) -> Bool {
   match order {
