@@ -20,7 +20,7 @@ pub data Journal {
   // The attention just before each move that can still be undone, with the latest last. Earlier
   // versions didn't save this, so the first moves may have none.
   before_moves: List<Attention> = [],
-  // What the last entry brought back, if it undid such a move.
+  // What the last entry brought back, if it undid such a move, or what a Take back has just left.
   restored: Attention? = none,
 }
 

@@ -103,6 +103,30 @@ spec fn is_undone_from(before: Game, game: Game) -> Bool {
     and every i in kept + 1..before.past.size { before.past[i].leaps == before.now.leaps }
 }
 
+// Takes back the pupil's latest move, or says why one of the friend's later moves couldn't have
+// been made without it. It records Undos, and then the friend's moves again. So the rules judge
+// each of those afresh, and a tab that has an earlier version of the page can still read the
+// journal.
+pub fn Playthrough.take_back(edit self, who: Who) -> Refusal? {
+  if not @state.game.has_move_to_take_back(who) { return none }
+
+  var changed = copy self, later = List<(Move, Attention)>()
+  while changed.state.game.now.last_mover != who {
+    move = copy changed.state.game.now.last_move
+    changed.record(:undo, Attention.on(who))
+    later.push((move, changed.journal.restored else Attention.on(who.friend())))
+  }
+
+  changed.record(:undo, Attention.on(who))
+  for (move, attention) in reverse later {
+    if changed.record(:move(who.friend(), move), attention) is some(refusal) { return refusal }
+  }
+
+  changed.journal.restored = Attention.on(who)
+  self = changed
+  none
+}
+
 // The grade that the game has earned, if it stands won.
 pub fn Playthrough.grade(self) -> Grade? {
   spec game = @state.game

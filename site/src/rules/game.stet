@@ -40,7 +40,9 @@ pub data Scene {
   otis_facing: Direction,
   missing: List<Piece>,
   steps: Int = 0,
+  // The move that led here, which means nothing in the first scene.
   last_mover: Who = :juno,
+  last_move: Move = :forward,
   // A leap is a run of steps by one pupil, and the leaper is whoever stepped last.
   leaps: Int = 0,
   leaper: Who? = none,
@@ -165,7 +167,7 @@ pub fn Game.play(edit self, who: Who, move: Move) -> Refusal? {
 
   // The count goes up by one whenever a pupil changes squares, and at no other time.
   claim @now.steps == before.steps + if @now.pair == before.pair { 0 } else { 1 }
-  claim if result is none { @now.last_mover == who }
+  claim if result is none { @now.last_mover == who and @now.last_move == move }
   claim counts_leaps(before, @now)
 
   // Nobody is moved by their friend's keys, and equipment goes only to someone who stands on it.
@@ -187,7 +189,7 @@ pub fn Game.play(edit self, who: Who, move: Move) -> Refusal? {
   }
 
   next.face(who, move.facing_after(next.facing(who)))
-  next.last_mover = who
+  (next.last_mover, next.last_move) = (who, move)
   @past.push(replace(edit @now, next))
   none
 }
@@ -198,6 +200,18 @@ pub fn Game.undo(edit self) {
   claim identical(@school, old @school)
 
   @now = @past.pop() else return
+}
+
+// How many moves came before the pupil's latest, if they have one.
+pub fn Game.moves_before_latest(self, who: Who) -> Int? {
+  if @past.is_empty() { return none }
+  if @now.last_mover == who { return @past.size - 1 }
+  @past[1..].find_last_where(scene => scene.last_mover == who)
+}
+
+// Take back has a move to try, though the friend's later moves may turn out to need it.
+pub fn Game.has_move_to_take_back(self, who: Who) -> Bool {
+  not @is_won() and @moves_before_latest(who) is not none
 }
 
 // The equipment works once it's all been found, and the pupils can both hold it.
