@@ -57,7 +57,7 @@ test "on a phone either way up, the views, the map, the status line and every bu
   for (width, height) in [(844, 390), (390, 844)] {
     tab.resize(width, height)
     boxes = tab.bounding_boxes(css("canvas, .status-bar, button, header li, hgroup"))
-    expect boxes.size == 3 + 1 + (7 + 2 * 5) + 5 + 1
+    expect boxes.size == 3 + 1 + (7 + 2 * 6) + 5 + 1
     for i, box in boxes {
       expect box.x >= 0.0 and box.x + box.width <= F64(width) and box.width >= 24.0
       expect box.y >= 0.0 and box.y + box.height <= F64(height) and box.height >= 16.0

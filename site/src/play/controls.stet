@@ -19,6 +19,12 @@ table binding(code: Str) -> (Who, Move)? {
   else         => none
 }
 
+table taker_back(code: Str) -> Who? {
+  "KeyQ"      => :juno
+  "Backspace" => :otis
+  else        => none
+}
+
 const stride_time = 190ms
 
 // The key that each pupil's player is holding to walk, if any.
@@ -27,6 +33,12 @@ var held = Map<Who, Move>()
 // Returns false if the key isn't one of the pupils'.
 pub fn press(event: KeyEvent) -> Bool {
   if event.ctrl or event.meta or event.alt { return false }
+  if taker_back(event.code) is some(who) {
+    event.prevent_default()
+    if not event.repeat { take_back(who) }
+    return true
+  }
+
   (who, move) = binding(event.code) else return false
   event.prevent_default()
   if event.repeat { return true }
@@ -46,6 +58,11 @@ pub fn nudge(who: Who, move: Move) -> ignorable Bool {
   follow.stop_for(who)
   keep_walking.stop_for(who)
   session.play(who, move, chooses: true)
+}
+
+// One that does nothing leaves the friend's walk alone.
+pub fn take_back(who: Who) {
+  if session.take_back(who) { stop_walking() }
 }
 
 // A click on a pupil chooses them, and a click anywhere else sends the chosen one there.

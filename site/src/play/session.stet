@@ -156,6 +156,23 @@ fn look_back(mover: Who) {
   (@attention, @refused, @hint) = (@journal.restored else Attention.on(mover), none, none)
 }
 
+// Returns false if there was nothing to take back, or it was refused.
+pub fn take_back(who: Who) -> Bool {
+  if @game.is_won() { return false }
+  square = @game.past[@game.moves_before_latest(who) else return false].pair.square(who)
+  before = @game.now
+  if @playthrough.take_back(who) is some(refusal) {
+    refuse(square, words.explain_take_back(who, refusal))
+    return false
+  }
+
+  @saved.set(@journal)
+  look_back(who)
+  update_card()
+  announce(who, before)
+  true
+}
+
 pub fn ask_for_hint() {
   @hint = hint_for(@game)
   choose_walker(@hint?.who else return)

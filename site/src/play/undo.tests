@@ -141,6 +141,17 @@ test "undoing a leap that an earlier version saved chooses the pupil who made it
   expect after(tab, ["l"]).walking == ["Otis"] and tab.is_disabled("Undo")
 }
 
+test "after a Take back the pupil looks ahead, and Undo still brings back the friend's note" {
+  set_time_limit(120s)
+  tab = open_game()
+  ahead = after(tab, ["d"])
+  expect after(tab, ["a", "left", "right", "q"]) == ahead and watchers(tab) == [:otis]
+  tab.reload()
+  expect after(tab, []) == ahead
+  expect after(tab, ["u"]).walking == ["Otis"]
+  expect after(tab, ["u"]) == ahead
+}
+
 fn moves_made(tab: BrowserTab) -> Int { saved_in(tab).entries.count(entry => entry is :move(_, _)) }
 
 // If the deed makes a move, this keeps the picture from just before it, and returns true.

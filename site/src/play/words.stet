@@ -60,6 +60,19 @@ pub fn explain(game: Game, who: Who, direction: Direction, refusal: Refusal) -> 
   }
 }
 
+// `refusal` is what one of the friend's later moves would have met.
+pub fn explain_take_back(who: Who, refusal: Refusal) -> Text {
+  (name, friend) = (who.title, who.friend().title)
+  reason = match refusal {
+    :friend_in_way => "{friend} has been on that square since"
+    :out_of_sight => "{friend} has since stepped out of sight of that square"
+    :game_over => "they’d have swapped back before {friend}’s last move"
+    :blocked => panic("the friend has been that way already")
+  }
+
+  "{name} can’t take that step back: {reason}. Take back {friend}’s moves first."
+}
+
 pub fn found(who: Who, equipment: Equipment) -> Text {
   "{who.title} found the {equipment.title.lower_ascii()}!"
 }

@@ -38,6 +38,18 @@ pub view Pad(who: Who) {
           <small>{key.name}</small>
         </button>
       }
+      <button
+        class="plain key take-back"
+        aria-label="{who.title}: take back"
+        disabled={not session.game.has_move_to_take_back(who)}
+        on.click={controls.take_back(who)}
+      >
+        <span class="cap">
+          if who == :juno { "Q" } else { <Icon name={icons.delete}/> }
+        </span>
+        <span class="arrow"><Icon name={icons.undo_2}/></span>
+        <small>"take back"</small>
+      </button>
     </div>
   </section>
 }
