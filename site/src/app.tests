@@ -16,13 +16,16 @@ test "Help explains the rule, and the pupils' keys rest while it's open" {
   expect score(tab)[0] == "1 step"
 }
 
-test "Help explains leaps, par and grades, and lists each command once, with all its keys" {
+test "Help explains leaps, par, grades and Take back, and lists each command once, with all its keys" {
   tab = open_game()
   tab.press("?")
-  expect tab.texts(css(".help li strong"))[4..] == ["A leap", "Par", "Grades"]
-  expect tab.texts(css(".shortcuts dt"))
-    == ["Undo", "Undo leap", "Hint", "New school", "Report card", "Mute", "Help"]
-  expect tab.texts(css(".shortcuts dd")) == ["U or Ctrl Z", "L", "H", "N", "R", "M", "?"]
+  expect tab.texts(css(".help li strong"))[4..] == ["A leap", "Par", "Grades", "Take back"]
+  expect tab.texts(css(".shortcuts dt")) == [
+    "Undo", "Undo leap", "Hint", "New school", "Report card", "Mute", "Help", "Take back for Juno",
+    "Take back for Otis",
+  ]
+  expect tab.texts(css(".shortcuts dd"))
+    == ["U or Ctrl Z", "L", "H", "N", "R", "M", "?", "Q", "Backspace"]
 }
 
 test "Mute is remembered" {

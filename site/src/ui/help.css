@@ -1,4 +1,4 @@
-.help { width: min(44rem, 100vw - 1.5rem); max-width: none; font-size: 0.92rem }
+.help { width: min(60rem, 100vw - 1.5rem); max-width: none; font-size: 0.92rem }
 h2 { outline: none }
 p, ul { margin-block: 10px }
 
@@ -14,3 +14,7 @@ p, ul { margin-block: 10px }
 .shortcuts > div { min-height: 0; padding-block: 3px }
 dd { color: var(--muted-foreground) }
 footer { display: flex; justify-content: end; margin-top: 12px }
+
+@media (width < 560px) {
+  .reference { grid-template-columns: 1fr }
+}

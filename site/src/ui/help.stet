@@ -45,6 +45,11 @@ pub view Help() {
         "are A at par, B at up to one and a half times par, and C beyond that. "
         "A game that had a hint gets a Pass. Your best in each school goes on the report card."
       </li>
+      <li>
+        <strong>"Take back "</strong>
+        "undoes one pupil’s latest move, and leaves the friend where they are. "
+        "It’s refused if the friend’s later moves couldn’t have been made without it."
+      </li>
     </ul>
     <div class="reference">
       <MapKey/>
@@ -60,6 +65,8 @@ pub view Help() {
             </dd>
           </div>
         }
+        <div><dt>"Take back for Juno"</dt><dd><kbd>"Q"</kbd></dd></div>
+        <div><dt>"Take back for Otis"</dt><dd><kbd>"Backspace"</kbd></dd></div>
       </dl>
     </div>
     <footer><button class="primary" on.click={dialogs.close()}>"Play"</button></footer>
