@@ -6,6 +6,10 @@ import ../rules/game { Game, Move, is_win, scene_at }
 import ../rules/grade { Grade }
 import ../rules/grid { Square }
 import ../rules/pair { Refusal, Who, is_allowed }
+import ../rules/taking_back {
+  has_all_moves_but, has_moves_so_far, is_needed_for, is_refused_if_needed, is_without,
+  stays_without,
+}
 import ./attention { Attention }
 import ./journal { Entry, Journal, Number }
 
@@ -108,23 +112,74 @@ spec fn is_undone_from(before: Game, game: Game) -> Bool {
 // each of those afresh, and a tab that has an earlier version of the page can still read the
 // journal.
 pub fn Playthrough.take_back(edit self, who: Who) -> Refusal? {
+  spec before = old @state.game
+  spec moves = before.past.size
+  spec kept = before.moves_before_latest(who) else 0
+
+  // It never moves or turns the friend, rubs out the map or takes a hint back.
+  claim @state.game.now.pair.square(who.friend()) == before.now.pair.square(who.friend())
+  claim @state.game.now.facing(who.friend()) == before.now.facing(who.friend())
+  claim keeps_map_and_hints(old self, self)
+
+  claim if result is not none or not before.has_move_to_take_back(who) { identical(self, old self) }
+  claim if before.has_move_to_take_back(who) {
+    (result is not none) == any i in kept + 1..moves { is_needed_for(before, kept, who, i) }
+  }
+
+  claim if before.has_move_to_take_back(who) and result is none {
+    has_all_moves_but(before, kept, @state.game)
+      and is_without(before, kept, who, moves, @state.game.now)
+      and @journal.restored == Attention.on(who)
+  }
+
   if not @state.game.has_move_to_take_back(who) { return none }
 
   var changed = copy self, later = List<(Move, Attention)>()
   while changed.state.game.now.last_mover != who {
+    invariant keeps_map_and_hints(self, changed)
+    invariant kept < changed.state.game.past.size
+      and changed.state.game.past.size == moves - later.size
+    invariant changed.state.game.past == before.past[..moves - later.size]
+    invariant changed.state.game.now == before.scene(moves - later.size)
+    invariant every i in 0..later.size { later[i].0 == before.scene(moves - i).last_move }
+
     move = copy changed.state.game.now.last_move
     changed.record(:undo, Attention.on(who))
     later.push((move, changed.journal.restored else Attention.on(who.friend())))
   }
 
   changed.record(:undo, Attention.on(who))
-  for (move, attention) in reverse later {
-    if changed.record(:move(who.friend(), move), attention) is some(refusal) { return refusal }
+  for left, (move, attention) in reverse later {
+    invariant keeps_map_and_hints(self, changed)
+    invariant changed.state.game.past.size == moves - left - 1
+    invariant has_moves_so_far(before, kept, changed.state.game)
+    invariant is_without(before, kept, who, moves - left, changed.state.game.now)
+    invariant every i in kept + 1..moves - left { not is_needed_for(before, kept, who, i) }
+
+    spec scene = changed.state.game.now
+    spec made = moves - left - 1
+    proof is_refused_if_needed(before, kept, who, made, scene)
+    if changed.record(:move(who.friend(), move), attention) is some(refusal) {
+      prove is_needed_for(before, kept, who, made)
+      return refusal
+    }
+
+    prove not is_needed_for(before, kept, who, made)
+    proof stays_without(before, kept, who, made, scene, changed.state.game.now)
   }
 
   changed.journal.restored = Attention.on(who)
   self = changed
   none
+}
+
+spec fn keeps_map_and_hints(before: Playthrough, after: Playthrough) -> Bool {
+  identical(after.state.game.school, before.state.game.school)
+    and after.journal.is_in_school_of(before.journal)
+    and after.journal.hints() == before.journal.hints()
+    and every square: Square {
+      if before.state.atlas.has(square) { after.state.atlas.has(square) }
+    }
 }
 
 // The grade that the game has earned, if it stands won.

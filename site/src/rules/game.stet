@@ -69,6 +69,21 @@ pub spec fn leads_to(plan: Plan, before: Scene, after: Scene) -> Bool {
     and every piece in before.missing { after.missing.has(piece) or after.pair.has(piece.square) }
 }
 
+// The second scene's last move is what led to it from the first.
+pub spec fn is_made_by_last_move(before: Scene, after: Scene) -> Bool {
+  (who, move) = (after.last_mover, after.last_move)
+  after.facing(who) == move.facing_after(before.facing(who))
+    and after.facing(who.friend()) == before.facing(who.friend())
+    and match move.heading(before.facing(who)) {
+      some(direction) => after.pair == before.pair.stepped(who, direction)
+        and after.steps == before.steps + 1
+        and after.missing == before.missing.filter(piece => not after.pair.has(piece.square))
+      none => after.pair == before.pair
+        and after.steps == before.steps
+        and after.missing == before.missing
+    }
+}
+
 // The count rises when the pupil who changes squares isn't the one who did so last, and only then.
 pub spec fn counts_leaps(before: Scene, after: Scene) -> Bool {
   if after.pair == before.pair {
@@ -105,11 +120,14 @@ pub type Game {
   claim every i in 0..@past.size {
     leads_to(@school.plan, @past[i], scene_at(@past, @now, i + 1))
   }
+  claim every i in 0..@past.size { is_made_by_last_move(@past[i], scene_at(@past, @now, i + 1)) }
 
 // The scene after so many moves.
 pub spec fn scene_at(past: [Scene], now: Scene, moves: Int) -> Scene {
   if 0 <= moves < past.size { past[moves] } else { now }
 }
+
+pub spec fn Game.scene(self, moves: Int) -> Scene { scene_at(@past, @now, moves) }
 
 // The pupils begin by facing each other.
 pub fn Game.new(take school: School) -> Game {
@@ -204,6 +222,12 @@ pub fn Game.undo(edit self) {
 
 // How many moves came before the pupil's latest, if they have one.
 pub fn Game.moves_before_latest(self, who: Who) -> Int? {
+  claim if result is some(kept) {
+    0 <= kept < @past.size and @scene(kept + 1).last_mover == who
+  }
+
+  claim every i in (result else -1) + 2..=@past.size { @scene(i).last_mover != who }
+
   if @past.is_empty() { return none }
   if @now.last_mover == who { return @past.size - 1 }
   @past[1..].find_last_where(scene => scene.last_mover == who)
@@ -211,6 +235,9 @@ pub fn Game.moves_before_latest(self, who: Who) -> Int? {
 
 // Take back has a move to try, though the friend's later moves may turn out to need it.
 pub fn Game.has_move_to_take_back(self, who: Who) -> Bool {
+  claim result
+    == (not is_win(@school.plan, @now) and any i in 1..=@past.size { @scene(i).last_mover == who })
+
   not @is_won() and @moves_before_latest(who) is not none
 }
 
