@@ -32,6 +32,14 @@ pub fn status(tab: BrowserTab) -> Text { tab.texts(css(".status-bar [role=status
 pub fn score(tab: BrowserTab) -> List<Text> { tab.texts(css(".score span")) }
 pub fn leaps(tab: BrowserTab) -> Text { tab.texts(css(".score strong"))[0] }
 pub fn whereabouts(tab: BrowserTab) -> List<Text> { tab.texts(css(".whereabouts")) }
+pub fn school(tab: BrowserTab) -> Text { tab.texts(css("hgroup p"))[0] }
+
+// Starts another school of the same size.
+pub fn start_school(tab: BrowserTab, number: Int) {
+  tab.press("n")
+  tab.type("School number", "{number}")
+  tab.click("Start")
+}
 
 // Holds a key down until the keyboard has repeated it so many times.
 pub fn hold(tab: BrowserTab, key: Str, repeats: Int) {

@@ -1,6 +1,6 @@
 import json
 import test_tabs { BrowserTab, css, role, wait }
-import ../driving { is_orange, leaps, map_color, open_game, open_saved, score }
+import ../driving { is_orange, leaps, map_color, open_game, open_saved, school, score }
 import ../play/card { Card, card_of, won_by_hints }
 import ../play/journal { Journal }
 import ../play/playthrough { Playthrough }
@@ -25,8 +25,6 @@ fn open_with_card(card: Card) -> BrowserTab {
   tab.store(:local, "report_card", json.encode(card))
   tab
 }
-
-fn school(tab: BrowserTab) -> Text { tab.texts(css("hgroup p"))[0] }
 
 test "an empty card says how to get onto it" {
   tab = open_game()
