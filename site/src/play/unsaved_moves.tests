@@ -1,11 +1,13 @@
 // What becomes of moves that there was no room to save.
 import json
+import random
 import test_tabs { BrowserTab, wait }
 import ../driving { leaps, open_game, school, score, start_school, whereabouts }
 import ../rules/sketches { at }
+import ./attention { Attention }
 import ./journal { Journal }
 import ./playthrough { Playthrough, follow_hint }
-import ./saving { saved_in }
+import ./saving { expect_saved, expect_to_show, keys, saved_in }
 
 with test_tabs
 
@@ -74,4 +76,86 @@ test "while no other tab saves, unsaved moves stay, and are saved with the next"
   tab.reload()
   expect score(tab)[0] == "2 steps"
   expect Playthrough(saved_in(tab)).state.game.now.pair.juno == at(9, 13)
+}
+
+test "nothing that's done in a tab is saved over a game that it hasn't shown" {
+  set_time_limit(120s)
+  tab = open_game()
+  has_failed = each(false, true)
+  for i, key in ["d", "u", "l", "q", "h", "n"] {
+    if has_failed { press_with_no_room(tab, "left") }
+    missed = Journal { entries: List.filled(i + 1, :hint) + [:move(:juno, :forward)] }
+    tab.store(:local, "game", json.encode(missed), is_heard: false)
+    if key == "n" { start_school(tab, 2) } else { tab.press(key) }
+    expect saved_in(tab) == missed and school(tab) == missed.title()
+    expect_to_show(tab, Playthrough(missed).state.game)
+    expect says_moves_were_lost(tab)
+    tab.click("OK")
+  }
+}
+
+// What a tab should show and say. It `is_behind` if it has slept through another tab's save.
+type Model {
+  shown: Playthrough,
+  is_behind: Bool = false,
+  is_unsaved: Bool = false,
+  has_lost_moves: Bool = false,
+}
+
+fn Model.change_to(edit self, saved: Playthrough) {
+  (own, theirs) = (@shown.journal, saved.journal)
+  is_kept = own.number == theirs.number
+    and own.entries == theirs.entries[..min(own.entries.size, theirs.entries.size)]
+  self = Model { shown: saved, has_lost_moves: @is_unsaved and not is_kept }
+}
+
+test "however tabs play, sleep and run out of room, each shows the saved game or its own moves since" {
+  set_time_limit(120s)
+  tabs = [open_game(), open_game()]
+  var rng = random.new(each(1, 2, 3)), saved = Playthrough(Journal {})
+  var models = List.filled(tabs.size, Model { shown: saved })
+  for _ in 0..30 {
+    index = rng.below(tabs.size)
+    tab = tabs[index]
+    (before, deed) = (copy saved.journal, rng.below(10))
+    edit model = models[index]
+    if deed < 2 {
+      // A third tab saves, and only this one sleeps through it.
+      saved.record(:move(:otis, :turn_left), Attention.on(:otis))
+      tab.store(:local, "game", json.encode(saved.journal), is_heard: false)
+      model.is_behind = true
+    } else if deed < 4 {
+      tab.hide()
+      tab.show()
+      if model.is_behind { model.change_to(saved) }
+    } else {
+      has_room = rng.chance(0.5)
+      tab.set_storage_full(not has_room)
+      (key, who, move) = keys[rng.below(keys.size)]
+      if deed == 4 {
+        number = saved.journal.number + 1
+        start_school(tab, number)
+        model.shown = Playthrough(Journal { number })
+      } else if model.shown.record(:move(who, move), Attention.on(who)) is none {
+        tab.press(key)
+      } else {
+        tab.press("d")
+        model.shown.record(:move(:juno, :turn_right), Attention.on(:juno))
+      }
+
+      tab.set_storage_full(false)
+      model.is_unsaved = model.is_behind or not has_room
+      if model.is_behind { model.change_to(saved) } else if has_room { saved = copy model.shown }
+    }
+
+    if saved.journal != before { models[1 - index].change_to(saved) }
+    expect_saved(tab, saved.journal, saved.state.game)
+    for i, either in tabs {
+      expect school(either) == models[i].shown.journal.title()
+      expect_to_show(either, models[i].shown.state.game)
+      expect says_it_could_not_save(either) == models[i].is_unsaved
+      expect says_moves_were_lost(either) == models[i].has_lost_moves
+      if replace(edit models[i].has_lost_moves, false) { either.click("OK") }
+    }
+  }
 }
