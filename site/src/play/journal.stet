@@ -42,6 +42,12 @@ pub fn Journal.is_in_school_of(self, other: Journal) -> Bool {
   @scale == other.scale and @number == other.number
 }
 
+// This has all that's in the earlier journal, and perhaps more.
+pub fn Journal.goes_on_from(self, earlier: Journal) -> Bool {
+  known = earlier.entries.size
+  @is_in_school_of(earlier) and @entries.size >= known and @entries[..known] == earlier.entries
+}
+
 // The school to play next, which is a size larger if there is one.
 pub fn Journal.sequel(self) -> Journal {
   if Scale.all.get(Int(@scale) + 1) is some(larger) {

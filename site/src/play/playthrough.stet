@@ -198,14 +198,12 @@ pub fn Playthrough.grade(self) -> Grade? {
 pub fn Playthrough.change_to(edit self, journal: Journal) {
   claim @journal == journal
 
-  known = @journal.entries.size
-  if not journal.is_in_school_of(@journal)
-      or journal.entries.size < known
-      or journal.entries[..known] != @journal.entries {
+  if not journal.goes_on_from(@journal) {
     self = Playthrough(journal)
     return
   }
 
+  known = @journal.entries.size
   for entry in journal.entries[known..] {
     _ = @state.apply(entry)
     @journal.entries.push(entry)

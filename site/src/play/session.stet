@@ -12,27 +12,19 @@ import ./card { Card }
 import ./commands
 import ./journal { Entry, Journal }
 import ./playthrough { Playthrough }
+import ./saved_game
 import ./sounds
 import ./words
-
-// Every tab plays the one saved game, or a move in one would wipe out what was done in another.
-live saved = storage.slot("game", Journal {}, on.outside_change: hear_other_tab())
-
-// If the save has been erased or spoiled, the game in this tab is all that's left, so it stays.
-fn hear_other_tab() {
-  if @saved.found is some(journal) { commands.follow_other_tab(journal) }
-}
 
 // A tab that the browser has put to sleep isn't told of what's saved meanwhile.
 task wake_up {
   loop {
     await Window.wait_for(["visibilitychange"])
-    @saved.read_again()
     @saved_card.read_again()
   }
 }
 
-var playthrough = Playthrough(@saved.value)
+var playthrough = Playthrough(saved_game.on_opening())
 pub live journal = @playthrough.journal
 pub live game = @playthrough.state.game
 pub live atlas = @playthrough.state.atlas
@@ -80,11 +72,9 @@ pub fn range_of(who: Who) -> Range {
 }
 
 pub fn begin(journal: Journal) {
+  // Designing a school takes a while, and another tab may save meanwhile, so this is saved first.
+  saved_game.save(journal)
   show(journal)
-  @saved.set(@journal)
-
-  // The last game may have been taking up the room that the card needed.
-  update_card()
 }
 
 // Changes to the journal's game, without saving it.
@@ -147,7 +137,7 @@ pub fn undo() {
 pub fn undo_leap() {
   leaper = @game.now.leaper else return
   @playthrough.undo_leap(@attention)
-  @saved.set(@journal)
+  saved_game.save(@journal)
   look_back(leaper)
 }
 
@@ -166,7 +156,7 @@ pub fn take_back(who: Who) -> Bool {
     return false
   }
 
-  @saved.set(@journal)
+  saved_game.save(@journal)
   look_back(who)
   update_card()
   announce(who, before)
@@ -181,7 +171,7 @@ pub fn ask_for_hint() {
 
 fn record(entry: Entry, before: Attention) -> ignorable Refusal? {
   refusal = @playthrough.record(entry, before)
-  if refusal is none { @saved.set(@journal) }
+  if refusal is none { saved_game.save(@journal) }
   refusal
 }
 
