@@ -9,10 +9,10 @@ import ../play/saving { saved_in }
 
 with test_tabs
 
-const route_row = "Village school no. 1 | 15 | A | 15 | 171 | 96% | Play again"
+pub const route_row = "Village school no. 1 | 15 | A | 15 | 171 | 96% | Play again"
 
 // Opens the card, reads it and closes it.
-fn rows(tab: BrowserTab) -> List<Text> {
+pub fn rows(tab: BrowserTab) -> List<Text> {
   tab.press("r")
   expect tab.is_visible(role(:dialog, "Report card"))
   cells = tab.texts(css("tbody td"))
