@@ -33,7 +33,7 @@ pub fn Card.row_for(self, journal: Journal) -> Row? {
   @rows.first_where(row => row.fresh_game().is_in_school_of(journal))
 }
 
-// Puts the game on the card, if it stands won. Nothing else changes a card.
+// Puts the game on the card, if it stands won. Nothing else makes a new result.
 pub fn Card.enter(edit self, playthrough: Playthrough) {
   spec game = playthrough.state.game
   claim is_win(game.school.plan, game.now) or identical(self, old self)
@@ -47,10 +47,41 @@ pub fn Card.enter(edit self, playthrough: Playthrough) {
   if row_of(playthrough) is some(win) { @add(win) }
 }
 
+// A card with the wins of both.
+pub fn Card.merged(self, other: Card) -> Card {
+  // Neither card has a win lost or worsened.
+  claim every before in @rows {
+    any row in result.rows { is_no_worse(row, before) }
+  }
+
+  claim every before in other.rows {
+    any row in result.rows { is_no_worse(row, before) }
+  }
+
+  claim every row in result.rows { comes_from(row, @rows, other.rows) }
+
+  var card = copy self
+  for i, win in other.rows {
+    invariant every before in @rows {
+      any row in card.rows { is_no_worse(row, before) }
+    }
+
+    invariant every before in other.rows[..i] {
+      any row in card.rows { is_no_worse(row, before) }
+    }
+
+    invariant every row in card.rows { comes_from(row, @rows, other.rows) }
+
+    card.add(win)
+  }
+
+  card
+}
+
 fn Card.add(edit self, win: Row) {
   claim has_taken_in(old @rows, @rows, win)
 
-  at = @rows.find_where(row => row.place() >= win.place()) else @rows.size
+  at = @rows.partition_point(row => row.place() < win.place())
   if at == @rows.size or @rows[at].place() != win.place() {
     @rows.insert(at, win)
     return
@@ -112,4 +143,12 @@ spec fn is_made_of(row: Row, earlier: Row, win: Row) -> Bool {
     and row.par == earlier.par
     and (row.best == earlier.best or row.best == win.best)
     and (row.mapped == earlier.mapped or row.mapped == win.mapped)
+}
+
+// One of the two cards has the row's result for its school, and one has its map figure.
+spec fn comes_from(row: Row, first: [Row], second: [Row]) -> Bool {
+  (any source in first + second { source.place() == row.place() and source.best == row.best })
+    and any source in first + second {
+      source.place() == row.place() and source.mapped == row.mapped
+    }
 }

@@ -78,6 +78,16 @@ test "schools are listed smallest size first, and then by number" {
   expect json.decode<Card>(json.encode(card)) == card
 }
 
+test "two cards merge, either way round, into the better result and the higher figure of each school" {
+  (second, third) =
+    (Row { ..village_row(:b, 16, 9), number: 2 }, Row { ..village_row(:c, 30, 9), number: 3 })
+  one = Card { rows: [village_row(:a, 15, 171), third] }
+  other = Card { rows: [village_row(:pass, 15, 160, mapped: 100), second] }
+  expect one.merged(other).rows == [village_row(:a, 15, 171, mapped: 100), second, third]
+  expect other.merged(one) == one.merged(other)
+  expect one.merged(one) == one and one.merged(Card()) == one and Card().merged(one) == one
+}
+
 test "a card's saved text keeps its meaning" {
   text = `{"rows":[{"scale":"small","number":1,"par":15,"best":{"grade":"a","leaps":15,"steps":171},"mapped":96}]}`
   expect json.decode<Card>(text).rows == [village_row(:a, 15, 171)]

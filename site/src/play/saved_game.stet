@@ -33,7 +33,7 @@ pub fn save(journal: Journal) {
 }
 
 // If the save has been erased or spoiled, the game in this tab is all that's left, so it stays.
-fn catch_up() {
+pub fn catch_up() {
   (journal, text) = unseen_save() else return
   if @is_unsaved and not journal.goes_on_from(session.journal) { warnings.tell_of_lost_moves() }
   (@known_text, @is_unsaved) = (text, false)
@@ -52,12 +52,4 @@ action catch_up_after_move() {
 
   await next_draw()
   catch_up()
-}
-
-// A tab that the browser has put to sleep isn't told of what's saved meanwhile.
-task wake_up {
-  loop {
-    await Window.wait_for(["visibilitychange"])
-    catch_up()
-  }
 }

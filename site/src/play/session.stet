@@ -1,5 +1,4 @@
 // The game that's being played, and what changes it.
-import storage
 import widgets/toasts
 import ../rules/game { Move, Scene }
 import ../rules/grid { Square }
@@ -8,10 +7,9 @@ import ../rules/pair { Refusal, Who, has_way }
 import ../rules/range { Range }
 import ../scene/scenery { Cell }
 import ./attention { Attention }
-import ./card { Card }
-import ./commands
 import ./journal { Entry, Journal }
 import ./playthrough { Playthrough }
+import ./saved_card
 import ./saved_game
 import ./sounds
 import ./words
@@ -20,7 +18,8 @@ import ./words
 task wake_up {
   loop {
     await Window.wait_for(["visibilitychange"])
-    @saved_card.read_again()
+    saved_game.catch_up()
+    saved_card.catch_up()
   }
 }
 
@@ -35,15 +34,13 @@ pub live is_under_way = @game.now.steps > 0 and not @game.is_won()
 pub live grade = @playthrough.grade()
 pub var cells: List<Cell> = scenery.build(@game.school)
 
-live saved_card = storage.slot("report_card", Card())
-pub live report_card = @saved_card.value
+pub live report_card = saved_card.shown
 
-// This adds to the newest saved card, so it keeps whatever another tab has put there. If there was
-// no room for an earlier win, it tries that again.
-fn update_card() {
-  if not @game.is_won() and not @saved_card.has_failed { return }
-  played = @playthrough
-  @saved_card.change(card => card.enter(played))
+fn update_card() { saved_card.update(@playthrough) }
+
+fn save() {
+  saved_game.save(@journal)
+  update_card()
 }
 
 // An earlier version of the page may have saved a won game, and had no card to put it on.
@@ -73,6 +70,7 @@ pub fn range_of(who: Who) -> Range {
 
 pub fn begin(journal: Journal) {
   // Designing a school takes a while, and another tab may save meanwhile, so this is saved first.
+  // That may also make room for the card.
   saved_game.save(journal)
   show(journal)
 }
@@ -106,7 +104,6 @@ pub fn play(who: Who, move: Move, chooses: Bool = false) -> Bool {
   }
 
   if @hint is some(given) and not given.holds_after(before.pair, @game) { @hint = none }
-  update_card()
   announce(who, before)
   true
 }
@@ -137,7 +134,7 @@ pub fn undo() {
 pub fn undo_leap() {
   leaper = @game.now.leaper else return
   @playthrough.undo_leap(@attention)
-  saved_game.save(@journal)
+  save()
   look_back(leaper)
 }
 
@@ -156,9 +153,8 @@ pub fn take_back(who: Who) -> Bool {
     return false
   }
 
-  saved_game.save(@journal)
+  save()
   look_back(who)
-  update_card()
   announce(who, before)
   true
 }
@@ -171,7 +167,7 @@ pub fn ask_for_hint() {
 
 fn record(entry: Entry, before: Attention) -> ignorable Refusal? {
   refusal = @playthrough.record(entry, before)
-  if refusal is none { saved_game.save(@journal) }
+  if refusal is none { save() }
   refusal
 }
 

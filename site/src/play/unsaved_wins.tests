@@ -132,11 +132,22 @@ test "the notice stays while a win is unsaved, even once the game has been repla
   expect not says_it_could_not_save(tab) and lines_of(saved_card_in(tab)) == [route_row]
 }
 
-test "an open card outlasts a save that's been erased, or can't be read" {
+test "an open card outlasts a save that's been erased" {
   set_time_limit(120s)
   tab = open_saved(route_after([]).journal)
-  tab.store(:local, "report_card", each(none, some("nonsense")))
+  tab.store(:local, "report_card", none)
   start_school(tab, 2)
   tab.reload()
   expect rows(tab) == [route_row]
+}
+
+test "a save that can't be read is replaced at the next win, by the whole of an open card" {
+  set_time_limit(120s)
+  tab = open_saved(all_but_won_after([]))
+  second = card_of([won_by_hints(:small, 2)])
+  tab.store(:local, "report_card", json.encode(second))
+  tab.store(:local, "report_card", "nonsense")
+  tab.press("w")
+  tab.reload()
+  expect rows(tab) == [route_row] + lines_of(second)
 }
