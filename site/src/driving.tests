@@ -49,7 +49,7 @@ pub fn hold(tab: BrowserTab, key: Str, repeats: Int) {
 }
 
 // The map fits 18 by 14 squares in the middle of its canvas, with a margin of 8 pixels.
-fn place_on_map(tab: BrowserTab, x: F64, y: F64) -> (F64, F64) {
+pub fn place_on_map(tab: BrowserTab, x: F64, y: F64) -> (F64, F64) {
   box = tab.bounding_box(css(".map canvas"))
   size = min((box.width - 16.0) / 18.0, (box.height - 16.0) / 14.0)
   (box.width / 2.0 + (x - 9.5) * size, box.height / 2.0 + (y - 7.5) * size)
