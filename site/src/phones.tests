@@ -1,8 +1,9 @@
 // The whole game fits a phone's screen.
 import json
-import test_tabs { BoundingBox, BrowserTab, css, open_blank_tab, wait }
+import test_tabs { BoundingBox, BrowserTab, css, open_blank_tab, role, wait }
 import ./architect/layout { Scale }
-import ./driving { place_on_map, score }
+import ./driving { open_game, place_on_map, score }
+import ./play/card { won_by_hints }
 import ./play/journal { Journal }
 
 with test_tabs
@@ -20,6 +21,44 @@ pub fn open_on_phone(journal: Journal, width: Int, height: Int) -> BrowserTab {
   tab
 }
 
+test "the page fits a phone" {
+  tab = open_game()
+  tab.resize(360, 740)
+  expect not tab.overflows_horizontally(css("html"))
+  button = tab.bounding_box("Otis: turn right")
+  expect button.y + button.height <= 740.0
+}
+
+fn are_apart(a: BoundingBox, b: BoundingBox) -> Bool {
+  a.x + a.width <= b.x + 0.5
+    or b.x + b.width <= a.x + 0.5
+    or a.y + a.height <= b.y + 0.5
+    or b.y + b.height <= a.y + 0.5
+}
+
+test "on a phone either way up, the views, the map, the status line and every button all fit" {
+  set_time_limit(120s)
+  tab = open_blank_tab()
+  if each(true, false) { tab.add_touch_screen() }
+  tab.store(:local, "game", json.encode(Journal { scale: :large }))
+  tab.visit("/")
+  for (width, height) in [(844, 390), (390, 844)] {
+    tab.resize(width, height)
+    boxes = tab.bounding_boxes(css("canvas, .status-bar, button, header li, hgroup"))
+    expect boxes.size == 3 + 1 + (7 + 2 * 6) + 5 + 1
+    for i, box in boxes {
+      expect box.x >= 0.0 and box.x + box.width <= F64(width) and box.width >= 24.0
+      expect box.y >= 0.0 and box.y + box.height <= F64(height) and box.height >= 16.0
+      expect boxes[..i].all(other => are_apart(box, other))
+    }
+
+    for box in tab.bounding_boxes(css("canvas")) { expect min(box.width, box.height) >= 150.0 }
+    expect tab.bounding_box(css(".map canvas")).width >= 370.0
+    expect tab.bounding_box(css("main")).height <= F64(height)
+    expect not tab.overflows_horizontally(css("html"))
+  }
+}
+
 fn is_inside(box: BoundingBox, outer: BoundingBox) -> Bool {
   box.x >= outer.x - 0.5
     and box.y >= outer.y - 0.5
@@ -35,6 +74,12 @@ fn expect_to_fit(tab: BrowserTab, scale: Scale, width: Int, height: Int) {
   for box in boxes + [tab.bounding_box(css("main"))] { expect is_inside(box, screen) }
   expect not tab.overflows_horizontally(css("html"))
   for box in tab.bounding_boxes(css(".key")) { expect min(box.width, box.height) >= 36.0 }
+  for box in tab.bounding_boxes(css("canvas")) { expect min(box.width, box.height) >= 80.0 }
+
+  for i, box in boxes { expect boxes[..i].all(other => are_apart(box, other)) }
+  bar = tab.bounding_box(css(".status-bar"))
+  for box in tab.bounding_boxes(css(".status-bar p")) { expect is_inside(box, bar) }
+  expect not tab.overflows_horizontally(css("header li, .pad, .pane"))
 }
 
 test "everything fits a small phone, in each size of school" {
@@ -53,4 +98,45 @@ test "on a small phone, a tap on the map walks a pupil there" {
   tab.finger_up()
   wait(5s)
   expect score(tab) == ["10 steps", "47% mapped"]
+}
+
+// These are the least sizes, and those on each side of where the layout changes.
+const widths = [360, 384, 385, 567, 568, 599, 600, 719, 720, 799, 800, 999, 1000, 1149, 1150]
+const heights = [320, 552, 553, 559, 560, 619, 620, 659, 660]
+
+// This school has the most equipment, in rooms with long names, and a new game has the longest
+// message.
+test "everything fits any screen that's at least 360 by 553, or 568 by 320" {
+  set_time_limit(120s)
+  height = heights[each(0..heights.size)]
+  tab = open_on_phone(Journal { scale: :large, number: 7 }, 390, 844)
+  for width in widths {
+    if width >= 568 or height >= 553 { expect_to_fit(tab, :large, width, height) }
+  }
+}
+
+fn expect_to_read_and_close(tab: BrowserTab, name: Str, button: Str, screen: BoundingBox) {
+  dialog = role(:dialog, name)
+  expect is_inside(tab.bounding_box(dialog), screen) and not tab.overflows_horizontally(dialog)
+  expect is_inside(tab.bounding_box(css("dialog h2")), screen)
+  tab.tap(button)
+  expect not tab.is_visible(dialog)
+}
+
+test "on a small phone, each dialog opens at its title, and can be closed" {
+  set_time_limit(120s)
+  (width, height) = small_phones[each(0..small_phones.size)]
+  screen = BoundingBox { x: 0.0, y: 0.0, width: F64(width), height: F64(height) }
+  tab = open_on_phone(won_by_hints(:small, 9999).journal, width, height)
+  wait(3s)
+  expect_to_read_and_close(tab, "Swapped back", "Stay here", screen)
+  for (opener, name, button) in [
+    ("New school", "New school", "Cancel"),
+    ("Report card", "Report card", "Close"),
+    ("Help", "How to play", "Play"),
+  ] {
+    tab.tap(opener)
+    wait(1s)
+    expect_to_read_and_close(tab, name, button, screen)
+  }
 }
