@@ -63,7 +63,7 @@ dialog, .toast { background: var(--slate) }
   .game {
     grid-template-rows: auto minmax(0, 1fr) auto minmax(0, 2.2fr);
     gap: 6px;
-    min-height: 660px;
+    min-height: 553px;
     padding: 6px;
   }
 
@@ -74,15 +74,20 @@ dialog, .toast { background: var(--slate) }
   .desk { grid-template: "map map" minmax(0, 1fr) "juno otis" auto / 1fr 1fr }
 }
 
+@media (width < 720px) and (height < 660px) {
+  .game { grid-template-rows: auto minmax(0, 1fr) auto minmax(0, 2.7fr); padding: 4px }
+  .game, .panes, .desk { gap: 4px }
+}
+
 /* On a phone on its side, each pupil has their view and their buttons at one end, under a thumb. */
-@media (width >= 600px) and (height < 560px) {
+@media (width >= 568px) and (height < 560px) {
   .game {
     grid-template:
       "header header header" auto
       "left-view map right-view" minmax(0, 1fr)
       "juno map otis" auto
       "status status status" auto
-      / minmax(170px, 1fr) minmax(0, 1.9fr) minmax(170px, 1fr);
+      / minmax(min(170px, 24vw), 1fr) minmax(0, 1.9fr) minmax(min(170px, 24vw), 1fr);
     gap: 4px;
     min-height: 300px;
     padding: 4px 6px;
@@ -96,4 +101,8 @@ dialog, .toast { background: var(--slate) }
   .pane.otis { grid-area: right-view }
   .status-bar { grid-area: status }
   .toasts { --toasts-inset: 0 0 auto 0 }
+}
+
+@media (568px <= width < 720px) and (height < 560px) {
+  h1, hgroup p { font-size: 0.65rem }
 }

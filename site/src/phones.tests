@@ -101,8 +101,8 @@ test "on a small phone, a tap on the map walks a pupil there" {
 }
 
 // These are the least sizes, and those on each side of where the layout changes.
-const widths = [360, 384, 385, 567, 568, 599, 600, 719, 720, 799, 800, 999, 1000, 1149, 1150]
-const heights = [320, 552, 553, 559, 560, 619, 620, 659, 660]
+const widths = [360, 384, 385, 567, 568, 719, 720, 849, 850, 999, 1000, 1149, 1150]
+const heights = [320, 359, 360, 552, 553, 559, 560, 619, 620, 659, 660]
 
 // This school has the most equipment, in rooms with long names, and a new game has the longest
 // message.

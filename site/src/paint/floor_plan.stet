@@ -91,9 +91,9 @@ pub fn paint_names(pen: CanvasRenderingContext2D, sheet: Sheet, school: School, 
 }
 
 // A name goes just beyond its room's outer wall. If the map fills the canvas, it goes along that
-// wall, and its size still leaves the nearest dots clear.
+// wall, and its size still leaves the nearest dots and the next room's name clear.
 fn place_for_name(sheet: Sheet, plan: Plan, room: Room) -> (Pixel, F64) {
-  size = (sheet.size * 0.52).clamp(9.0, 12.0)
+  size = min((sheet.size * 0.52).clamp(9.0, 12.0), sheet.size * 0.85)
   outset = min(size / 2.0 + 4.0, sheet.top + sheet.size - size / 2.0 - 1.0)
   is_north = 2 * room.top + room.depth < plan.height
   wall = sheet.top + F64(if is_north { room.top } else { room.top + room.depth }) * sheet.size

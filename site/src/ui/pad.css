@@ -97,11 +97,17 @@
   .key { width: 48px; height: 42px }
 }
 
-@media (width >= 600px) and (height < 560px) {
+@media (width < 720px) and (height < 660px), (height < 560px) {
   .pad { gap: 1px; padding: 2px 2px 4px }
   .name { font-size: 0.9rem; line-height: 1.2 }
   .name small { padding-block: 0; font-size: 0.65rem }
   .whereabouts { max-width: 100%; overflow: hidden; text-overflow: ellipsis; white-space: nowrap }
   .keys { gap: 3px }
   .key { height: 38px }
+}
+
+@media (568px <= width < 720px) and (height < 560px) {
+  .name { gap: 6px }
+  .whereabouts { font-size: 0.6rem }
+  .key { width: 40px }
 }

@@ -46,6 +46,10 @@ figcaption {
   figcaption { padding: 0 8px 2px 5px; font-size: min(2.5vw, 0.75rem); white-space: nowrap }
 }
 
-@media (width >= 600px) and (height < 560px) {
+@media (width >= 568px) and (height < 560px) {
   figcaption { padding: 0 8px 2px 5px; font-size: min(1.3vw, 0.75rem); white-space: nowrap }
+}
+
+@media (568px <= width < 720px) and (height < 560px) {
+  figcaption { padding-inline: 3px; font-size: 1.2vw }
 }

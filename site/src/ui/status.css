@@ -31,12 +31,25 @@ strong { color: var(--gold) }
   .status-bar { height: 46px; font-size: 0.85rem }
 }
 
+@media (width < 850px) {
+  .status-bar { font-size: 0.72rem }
+}
+
 @media (width < 720px) {
-  .status-bar { height: 64px; gap: 8px; padding: 3px 10px; font-size: 0.72rem }
+  .status-bar { height: 64px; gap: 8px; padding: 3px 10px }
   .score { flex-direction: column; gap: 0; font-size: 0.7rem; text-align: end }
 }
 
-@media (width >= 600px) and (height < 560px) {
+@media (width < 720px) and (height < 660px) {
+  .status-bar { height: 58px; padding: 0 8px; font-size: 0.68rem }
+}
+
+@media (width >= 568px) and (height < 560px) {
   .status-bar { height: 34px; gap: 8px; padding: 0 10px; font-size: 0.75rem }
   .score { flex-direction: row; gap: 10px; font-size: 0.72rem }
+}
+
+@media (568px <= width < 720px) and (height < 560px) {
+  .status-bar { height: 44px; font-size: 0.72rem }
+  .score { flex-direction: column; gap: 0; font-size: 0.7rem }
 }

@@ -6,7 +6,7 @@
   button > :first-child { font-size: 0.95rem }
 }
 
-@media (width < 1150px) {
+@media (width < 1150px), (height < 360px) {
   span { display: none }
 }
 
@@ -15,6 +15,6 @@
   button { min-width: 0; padding-inline: 7px }
 }
 
-@media (width < 385px) {
+@media (width < 385px), (width < 720px) and (height < 560px) {
   button { padding-inline: 5px }
 }
