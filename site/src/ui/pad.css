@@ -60,7 +60,8 @@
   color: var(--night);
   font-weight: 700;
   line-height: 1.2;
-  touch-action: manipulation;
+  touch-action: none;
+  user-select: none;
 }
 
 .key:hover { filter: brightness(1.1) }

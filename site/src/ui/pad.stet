@@ -5,6 +5,7 @@ import ../play/session
 import ../play/words
 import ../rules/game { Move }
 import ../rules/pair { Who }
+import ./tap_button { TapButton }
 
 table Key | move: Move  | label: Str     | letter: Str | arrow: icons.Drawing {
   forward | :forward    | "step forward" | "W"         | icons.arrow_up
@@ -26,30 +27,30 @@ pub view Pad(who: Who) {
     <p class="whereabouts">{words.whereabouts(session.game, who)}</p>
     <div class="keys">
       for key in Key.all {
-        <button
+        <TapButton
           class="plain key {key.name}"
           aria-label="{who.title}: {key.label}"
-          on.click={controls.nudge(who, key.move)}
+          on.press={controls.nudge(who, key.move)}
         >
           <span class="cap">
             if who == :juno { {key.letter} } else { <Icon name={key.arrow}/> }
           </span>
           <span class="arrow"><Icon name={key.arrow}/></span>
           <small>{key.name}</small>
-        </button>
+        </TapButton>
       }
-      <button
+      <TapButton
         class="plain key take-back"
         aria-label="{who.title}: take back"
         disabled={not session.game.has_move_to_take_back(who)}
-        on.click={controls.take_back(who)}
+        on.press={controls.take_back(who)}
       >
         <span class="cap">
           if who == :juno { "Q" } else { <Icon name={icons.delete}/> }
         </span>
         <span class="arrow"><Icon name={icons.undo_2}/></span>
         <small>"take back"</small>
-      </button>
+      </TapButton>
     </div>
   </section>
 }
