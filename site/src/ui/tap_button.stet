@@ -10,7 +10,12 @@ fn area_for(button: HTMLElement, touch: Touch) -> Rect {
   (box, x, y) = (button.get_bounding_client_rect(), touch.client_x, touch.client_y)
   miss = max(max(box.left - x, x - box.right), max(box.top - y, y - box.bottom))
   margin = if miss > 0.0 { miss + wobble } else { 0.0 }
-  Rect { x: box.x - margin, y: box.y - margin, width: box.width + 2.0 * margin, height: box.height + 2.0 * margin }
+  Rect {
+    x: box.x - margin,
+    y: box.y - margin,
+    width: box.width + 2.0 * margin,
+    height: box.height + 2.0 * margin,
+  }
 }
 
 fn is_within(touch: Touch, area: Rect) -> Bool {
@@ -25,7 +30,9 @@ pub view TapButton(children: view(), on.press, ...button) {
   fn follow_fingers(button: HTMLElement) {
     button.on_touchstart(event => {
       for touch in event.changed_touches {
-        if button.contains(touch.target.as<Node>()) { @areas[touch.identifier] = area_for(button, touch) }
+        if button.contains(touch.target.as<Node>()) {
+          @areas[touch.identifier] = area_for(button, touch)
+        }
       }
     })
 
@@ -51,5 +58,7 @@ pub view TapButton(children: view(), on.press, ...button) {
     })
   }
 
-  <button ... on.click={if not event.touch { on.press() }} on.mount={follow_fingers(element)}>children()</button>
+  <button ... on.click={if not event.touch { on.press() }} on.mount={follow_fingers(element)}>
+    children()
+  </button>
 }
