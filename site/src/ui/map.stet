@@ -15,7 +15,9 @@ fn square_under(event: PointerEvent) -> Square {
 
 pub view MapView() {
   var canvas: HTMLCanvasElement? = none
-  var resizes = 0
+
+  // A resize spoils the picture, and so does a restart of the browser's graphics.
+  var times_spoiled = 0
   var pointed: Square? = none
 
   live is_clickable =
@@ -24,7 +26,7 @@ pub view MapView() {
   live signs = theater.signs_for(session.walker)
 
   task repaint {
-    restart on theater.stage, session.game.now, session.atlas, @signs, @pointed, @resizes
+    restart on theater.stage, session.game.now, session.atlas, @signs, @pointed, @times_spoiled
 
     surface = Surface.of(@canvas else return) else return
     painter.paint(surface, session.game, session.atlas, theater.stage, @signs, @pointed)
@@ -48,7 +50,8 @@ pub view MapView() {
         aria-label="The pupils’ map"
         on.mount={
           @canvas = element
-          ResizeObserver(_ => @resizes += 1).observe(element)
+          ResizeObserver(_ => @times_spoiled += 1).observe(element)
+          element.on_contextrestored(_ => @times_spoiled += 1)
         }
       ></canvas>
     </div>

@@ -10,7 +10,9 @@ import ../scene/stage { Glance }
 
 pub view Pane(who: Who) {
   var canvas: HTMLCanvasElement? = none
-  var resizes = 0
+
+  // A resize spoils the picture, and so does a restart of the browser's graphics.
+  var times_spoiled = 0
 
   // Where a drag to look around began.
   var grip: (F64, F64)? = none
@@ -21,7 +23,7 @@ pub view Pane(who: Who) {
   live signs = theater.signs_for(if session.leader == @eyes { @eyes } else { @eyes.friend() })
 
   task repaint {
-    restart on theater.stage, session.game.now, @signs, @resizes
+    restart on theater.stage, session.game.now, @signs, @times_spoiled
 
     surface = Surface.of(@canvas else return) else return
     eyesight.paint(surface, session.game, session.cells, theater.stage, @eyes, @signs)
@@ -53,7 +55,8 @@ pub view Pane(who: Who) {
       on.pointercancel={let_go()}
       on.mount={
         @canvas = element
-        ResizeObserver(_ => @resizes += 1).observe(element)
+        ResizeObserver(_ => @times_spoiled += 1).observe(element)
+        element.on_contextrestored(_ => @times_spoiled += 1)
       }
     ></canvas>
     <figcaption>
