@@ -15,7 +15,8 @@ const server = createServer((request, response) => {
   readFile(path, (error, body) => {
     response.writeHead(error ? 404 : 200, { "content-type": type }).end(body);
   });
-}).listen(process.env.PORT, "127.0.0.1");
+}).listen(0, "127.0.0.1");
+await once(server, "listening");
 
 const profile = mkdtempSync(join(tmpdir(), "graphics-restart-"));
 const chromium = spawn(
@@ -62,7 +63,7 @@ try {
 
   const features = [{ name: "prefers-reduced-motion", value: "reduce" }];
   await tab("Emulation.setEmulatedMedia", { features });
-  await tab("Page.navigate", { url: `http://127.0.0.1:${process.env.PORT}/` });
+  await tab("Page.navigate", { url: `http://127.0.0.1:${server.address().port}/` });
   await waitUntil("the page has opened", counts);
   for (const type of ["keyDown", "keyUp"]) {
     await tab("Input.dispatchKeyEvent", { type, key: "w", code: "KeyW" });
