@@ -78,6 +78,24 @@ test "while no other tab saves, unsaved moves stay, and are saved with the next"
   expect Playthrough(saved_in(tab)).state.game.now.pair.juno == at(9, 13)
 }
 
+test "a notice that's been dismissed stays away until a save has worked and another has failed" {
+  set_time_limit(120s)
+  tab = open_game()
+  tab.set_storage_full(true)
+  tab.press("d")
+  expect says_it_could_not_save(tab)
+  tab.click("OK")
+  tab.press("w")
+  expect not says_it_could_not_save(tab)
+  tab.set_storage_full(false)
+  tab.press("w")
+  press_with_no_room(tab, "w")
+  expect score(tab)[0] == "3 steps"
+  tab.reload()
+  expect score(tab)[0] == "2 steps"
+  expect Playthrough(saved_in(tab)).state.game.now.pair.juno == at(9, 13)
+}
+
 test "nothing that's done in a tab is saved over a game that it hasn't shown" {
   set_time_limit(120s)
   tab = open_game()

@@ -1,7 +1,7 @@
 import test_tabs { BrowserTab, TestColor, css, wait }
 import ../driving {
-  brightness, click_square, climb_to_balcony, is_blue, is_gold, is_orange, map_color, open_game,
-  open_saved, point_at_square, score, status, walk_to,
+  brightness, click_square, climb_to_balcony, is_blue, is_gold, is_orange, leaps, map_color,
+  open_game, open_saved, point_at_square, score, status, walk_to,
 }
 import ../play/journal { Journal }
 import ../play/playthrough { Playthrough, explore, follow_hint }
@@ -129,4 +129,19 @@ test "a room's name is by its outer wall, and not among its dots" {
   across = List.filled_by(20, i => 8.6 + F64(i) * 0.04)
   expect across.all(x => 500 < brightness(map_color(tab, x, 9.38)) < 700)
   expect across.any(x => brightness(map_color(tab, x, 14.55)) > 600)
+}
+
+// README.md gives this as its example.
+test "three walks by the map find the first piece" {
+  set_time_limit(120s)
+  tab = open_game()
+  walk_to(tab, 14, 10)
+  expect leaps(tab) == "1 leap, par 15" and score(tab) == ["10 steps", "47% mapped"]
+  click_square(tab, 7, 11)
+  walk_to(tab, 17, 14)
+  expect leaps(tab) == "2 leaps, par 15" and score(tab) == ["29 steps", "61% mapped"]
+  click_square(tab, 14, 10)
+  walk_to(tab, 13, 13)
+  expect leaps(tab) == "3 leaps, par 15" and score(tab) == ["47 steps", "61% mapped"]
+  expect tab.is_visible("Juno found the prism!")
 }

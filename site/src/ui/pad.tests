@@ -1,5 +1,5 @@
 import test_tabs { wait }
-import ../driving { leaps, open_game, score, status, whereabouts }
+import ../driving { click_square, leaps, open_game, score, status, walk_to, whereabouts }
 
 with test_tabs
 
@@ -81,4 +81,17 @@ test "with two players stepping by turns, each step is a leap" {
   tab.key_down("up")
   wait(350ms)
   expect (leaps(tab), score(tab)[0]) == ("4 leaps, par 15", "4 steps")
+}
+
+test "a pupil's card says when they're on the stairs, where a railing and a window hem them in" {
+  set_time_limit(120s)
+  tab = open_game()
+  walk_to(tab, 14, 10)
+  click_square(tab, 7, 11)
+  walk_to(tab, 18, 12)
+  expect whereabouts(tab)[1] == "Gym stairs, facing south" and score(tab)[0] == "26 steps"
+  for key in ["right", "up"] { tab.press(key) }
+  expect status(tab) == "Otis can’t get past the railing."
+  for key in ["right", "right", "up"] { tab.press(key) }
+  expect status(tab) == "Otis can’t get past the window." and score(tab)[0] == "26 steps"
 }

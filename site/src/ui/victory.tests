@@ -1,14 +1,16 @@
 import json
 import test_tabs { BrowserTab, css, role, wait }
 import ../driving {
-  click_square, is_gold, leaps, map_color, open_saved, score, status, whereabouts,
+  click_square, is_gold, leaps, map_color, open_saved, score, status, walk_to, whereabouts,
 }
+import ../play/card { won_by_hints }
 import ../play/journal { Entry, Journal }
 import ../play/playthrough { Playthrough }
-import ../play/route { all_but_won_after, route_after, shuffles }
+import ../play/route { all_but_won_after, route_after, shuffles, walk, walks }
 import ../play/saving { saved_in }
 import ../rules/hint { hint_for }
 import ../rules/range { Range }
+import ../rules/sketches { at }
 
 with test_tabs
 
@@ -57,6 +59,18 @@ test "with everything found, standing side by side swaps the views back" {
   tab.click("On to Town school no. 1")
   expect tab.texts(css("hgroup p")) == ["Town school no. 1"] and score(tab)[0] == "0 steps"
   expect tab.texts(css("figcaption"))[0] == "Juno sees through Otis’s eyes"
+}
+
+test "a walk ends where the pupils meet, even if that's short of its dot" {
+  set_time_limit(120s)
+  var played = Playthrough(Journal {})
+  walk(edit played, walks[..walks.size - 1])
+  tab = open_saved(played.journal)
+  expect score(tab)[0] == "168 steps"
+  walk_to(tab, 1, 2)
+  expect Playthrough(saved_in(tab)).state.game.now.pair.juno == at(2, 1)
+  expect status(tab) == "Juno and Otis have their own eyes back."
+  expect (leaps(tab), score(tab)[0]) == ("15 leaps, par 15", "171 steps")
 }
 
 test "after the end the pupils stay put, but the last step can be undone" {
@@ -147,4 +161,12 @@ test "Play again starts the school afresh" {
   expect tab.count(role(:dialog)) == 0 and tab.texts(css("hgroup p")) == ["Village school no. 1"]
   expect leaps(tab) == "0 leaps, par 15" and score(tab) == ["0 steps", "29% mapped"]
   expect tab.is_disabled("Undo") and saved_in(tab) == Journal {}
+}
+
+test "after the last school of the largest size comes its first" {
+  set_time_limit(120s)
+  tab = open_saved(won_by_hints(:large, 9999).journal)
+  wait(3s)
+  tab.click("On to City academy no. 1")
+  expect leaps(tab) == "0 leaps, par 31" and score(tab) == ["0 steps", "16% mapped"]
 }
