@@ -2,7 +2,7 @@
 import json
 import random
 import test_tabs { BrowserTab, wait }
-import ../driving { open_game, open_saved, start_school, status }
+import ../driving { open_game, open_saved, school, start_school, status }
 import ../ui/report_card { route_row, rows }
 import ./card { Card, card_of, won_by_hints }
 import ./journal { Journal, Number }
@@ -150,4 +150,13 @@ test "a save that can't be read is replaced at the next win, by the whole of an 
   tab.press("w")
   tab.reload()
   expect rows(tab) == [route_row] + lines_of(second)
+}
+
+test "a win stays on the card even if its last move is lost to another tab's save" {
+  set_time_limit(120s)
+  tab = open_saved(all_but_won_after([]))
+  tab.store(:local, "game", json.encode(Journal { number: 2 }), is_heard: false)
+  tab.press("w")
+  expect school(tab) == "Village school no. 2"
+  expect lines_of(saved_card_in(tab)) == [route_row]
 }
