@@ -1,13 +1,10 @@
 // The things that players can do besides moving, with a key and a button for each.
 import icons
 import widgets/shortcuts { Command }
-import ../architect/layout { Scale }
 import ./controls
 import ./dialogs
-import ./journal { Journal, Number }
 import ./session
 import ./sounds
-import ./theater
 
 // An order that `repeats` is carried out again and again while its key is held.
 pub table Order | label: Str    | keys: Str | repeats: Bool | icon: icons.Drawing {
@@ -54,17 +51,4 @@ fn give_or_follow_hint() {
   } else {
     session.ask_for_hint()
   }
-}
-
-pub fn start_school(scale: Scale, number: Number) {
-  dialogs.close()
-  session.begin(Journal { scale, number })
-  theater.skip_ahead()
-}
-
-pub fn follow_other_tab(journal: Journal) {
-  controls.stop_walking()
-  session.show(journal)
-  theater.skip_ahead()
-  if dialogs.current == :victory and not session.game.is_won() { dialogs.close() }
 }

@@ -9,21 +9,11 @@ import ../scene/scenery { Cell }
 import ./attention { Attention }
 import ./journal { Entry, Journal }
 import ./playthrough { Playthrough }
-import ./saved_card
-import ./saved_game
+import ./slots
 import ./sounds
 import ./words
 
-// A tab that the browser has put to sleep isn't told of what's saved meanwhile.
-task wake_up {
-  loop {
-    await Window.wait_for(["visibilitychange"])
-    saved_game.catch_up()
-    saved_card.catch_up()
-  }
-}
-
-var playthrough = Playthrough(saved_game.on_opening())
+pub var playthrough = Playthrough(slots.game.value)
 pub live journal = @playthrough.journal
 pub live game = @playthrough.state.game
 pub live atlas = @playthrough.state.atlas
@@ -34,17 +24,8 @@ pub live is_under_way = @game.now.steps > 0 and not @game.is_won()
 pub live grade = @playthrough.grade()
 pub var cells: List<Cell> = scenery.build(@game.school)
 
-pub live report_card = saved_card.shown
-
-fn update_card() { saved_card.update(@playthrough) }
-
-fn save() {
-  saved_game.save(@journal)
-  update_card()
-}
-
-// An earlier version of the page may have saved a won game, and had no card to put it on.
-task enter_saved_win { update_card() }
+// This goes up whenever the players have added to the journal.
+pub var changes_made = 0
 
 var attention = attention_on_opening()
 pub live walker = @attention.walker
@@ -68,20 +49,12 @@ pub fn range_of(who: Who) -> Range {
   if @game.is_won() { Range.nowhere(who) } else { Range(@game.school.plan, @game.now.pair, who) }
 }
 
-pub fn begin(journal: Journal) {
-  // Designing a school takes a while, and another tab may save meanwhile, so this is saved first.
-  // That may also make room for the card.
-  saved_game.save(journal)
-  show(journal)
-}
-
-// Changes to the journal's game, without saving it.
-pub fn show(journal: Journal) {
+// Changes to a new game, or to another tab's.
+pub fn change_to(journal: Journal) {
   is_same_school = journal.is_in_school_of(@journal)
   @playthrough.change_to(journal)
   if not is_same_school { @cells = scenery.build(@game.school) }
   (@attention, @refused, @hint) = (attention_on_opening(), none, none)
-  update_card()
 }
 
 // Returns false if the move was refused, or the game is over. A key or a click `chooses` the pupil
@@ -130,11 +103,10 @@ pub fn undo() {
   look_back(mover)
 }
 
-// A leap may be thousands of moves long, so it's saved just once.
 pub fn undo_leap() {
   leaper = @game.now.leaper else return
   @playthrough.undo_leap(@attention)
-  save()
+  @changes_made += 1
   look_back(leaper)
 }
 
@@ -153,7 +125,7 @@ pub fn take_back(who: Who) -> Bool {
     return false
   }
 
-  save()
+  @changes_made += 1
   look_back(who)
   announce(who, before)
   true
@@ -167,7 +139,7 @@ pub fn ask_for_hint() {
 
 fn record(entry: Entry, before: Attention) -> ignorable Refusal? {
   refusal = @playthrough.record(entry, before)
-  if refusal is none { save() }
+  if refusal is none { @changes_made += 1 }
   refusal
 }
 

@@ -1,9 +1,9 @@
 // The dialog for choosing a school.
 import widgets/dialog
 import ../architect/layout { Scale }
-import ../play/commands
 import ../play/dialogs
 import ../play/journal { Number, highest_number }
+import ../play/saving
 import ../play/session
 
 pub view NewSchool() {
@@ -11,7 +11,7 @@ pub view NewSchool() {
   var number = Number.of(1 + Random.below(highest_number))
 
   <dialog.Dialog class="new-school" aria-label="New school" on.close={dialogs.close()}>
-    <form on.submit={if @number is some(chosen) { commands.start_school(@scale, chosen) }}>
+    <form on.submit={if @number is some(chosen) { saving.start_school(@scale, chosen) }}>
       <h2>"New school"</h2>
       <fieldset>
         <legend>"Size"</legend>

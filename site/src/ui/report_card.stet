@@ -2,8 +2,8 @@
 import extra/data_table
 import widgets/dialog
 import ../play/card { Row }
-import ../play/commands
 import ../play/dialogs
+import ../play/saving
 import ../play/session
 
 // The card has an order of its own, so no column sorts.
@@ -20,7 +20,7 @@ const columns = [
 fn title_of(row: Row) -> Text { row.fresh_game().title() }
 
 pub view ReportCard() {
-  live table = data_table.table(session.report_card.rows, title_of, columns, is_paged: false)
+  live table = data_table.table(saving.report_card.rows, title_of, columns, is_paged: false)
 
   action play_again(row: Row) {
     skip if running
@@ -34,12 +34,12 @@ pub view ReportCard() {
       if not is_sure { return }
     }
 
-    commands.start_school(row.scale, row.number)
+    saving.start_school(row.scale, row.number)
   }
 
   <dialog.Dialog class="report-card" aria-label="Report card" on.close={dialogs.close()}>
     <h2 tabindex="-1" autofocus>"Report card"</h2>
-    if session.report_card.rows.is_empty() {
+    if saving.report_card.rows.is_empty() {
       <p class="empty">
         "Nothing here yet. Win a school to get it onto the card: find all the equipment, and then stand side by side."
       </p>

@@ -1,7 +1,7 @@
 // The dialog at the end of a game.
 import widgets/dialog
-import ../play/commands
 import ../play/dialogs
+import ../play/saving
 import ../play/session
 import ../play/words
 
@@ -19,15 +19,15 @@ pub view Victory() {
       <div><dt>"Mapped"</dt><dd>"{session.percent_mapped}%"</dd></div>
       <div><dt>"Hints"</dt><dd>"{session.journal.hints()}"</dd></div>
     </dl>
-    if session.report_card.row_for(session.journal) is some(row) {
+    if saving.report_card.row_for(session.journal) is some(row) {
       <p class="best">"Best in this school: " <strong>{words.describe(row.best)}</strong></p>
     }
     <footer>
       <button on.click={dialogs.close()}>"Stay here"</button>
-      <button on.click={commands.start_school(session.journal.scale, session.journal.number)}>
+      <button on.click={saving.start_school(session.journal.scale, session.journal.number)}>
         "Play again"
       </button>
-      <button class="primary" autofocus on.click={commands.start_school(@next.scale, @next.number)}>
+      <button class="primary" autofocus on.click={saving.start_school(@next.scale, @next.number)}>
         "On to {@next.title()}"
       </button>
     </footer>
