@@ -3,8 +3,8 @@ import json
 import test_tabs { BoundingBox, BrowserTab, css, open_blank_tab, role, wait }
 import ./architect/layout { Scale }
 import ./driving { open_game, place_on_map, score }
-import ./play/card { won_by_hints }
 import ./play/journal { Journal }
+import ./testing/games { won_by_hints }
 
 with test_tabs
 

@@ -1,31 +1,17 @@
-import json
 import ../rules/pair { Who }
+import ../testing/games { card_of, explore, follow_hint, won_by_hints }
 import ./attention { Attention }
 import ./journal { Entry }
-import ./playthrough { explore, follow_hint }
-import ./route { route_after, shuffles, there_and_back, walk, walks }
+import ./route { first_walks, route_after, shuffles, there_and_back }
 
 fn village_row(grade: Grade, leaps: Int, steps: Int, mapped: Int = 96) -> Row {
   Row { scale: :small, number: 1, par: 15, best: Result { grade, leaps, steps }, mapped }
 }
 
-pub fn won_by_hints(scale: Scale, number: Number) -> Playthrough {
-  var playthrough = Playthrough(Journal { scale, number })
-  while follow_hint(edit playthrough) {}
-  playthrough
-}
-
-pub fn card_of(games: [Playthrough]) -> Card {
-  var card = Card()
-  for game in games { card.enter(game) }
-  card
-}
-
 test "a game that isn't won, or whose win was undone, adds nothing" {
-  var begun = Playthrough(Journal {}), undone = route_after([])
-  walk(edit begun, walks[..2])
+  var undone = route_after([])
   undone.record(:undo, Attention.on(:juno))
-  expect card_of([begun, undone]).rows.is_empty()
+  expect card_of([first_walks(2), undone]).rows.is_empty()
 }
 
 test "a better grade takes the row, and so do fewer leaps or steps, but a worse result doesn't" {

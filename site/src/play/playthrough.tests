@@ -1,55 +1,12 @@
 import json
 import random { Rng }
-import ../rules/game { Move }
 import ../rules/grid { Direction }
-import ../rules/hint { hint_for }
-import ../rules/pair { Pair, Who }
-import ../rules/range { Range }
-import ../rules/search { Search }
+import ../rules/pair { Pair }
 import ../rules/sketches { at }
+import ../testing/games { follow_hint, won_by_hints }
 
 fn read_back(text: Str) -> Playthrough {
   Playthrough(json.decode<Journal>(text) catch e { panic("a saved game can be read: {e}") })
-}
-
-// Returns false if there's no hint, because the game is won.
-pub fn follow_hint(edit playthrough: Playthrough) -> ignorable Bool {
-  game = copy playthrough.state.game
-  hint = hint_for(game) else return false
-  playthrough.record(:hint, Attention.on(hint.who))
-  for direction in Range(game.school.plan, game.now.pair, hint.who).steps_to(hint.square) {
-    expect playthrough.record(:move(hint.who, :go(direction)), Attention.on(hint.who)) is none
-  }
-
-  true
-}
-
-// Makes a trip from the start to each square that has anything new to map, and undoes it.
-pub fn explore(edit playthrough: Playthrough) {
-  school = copy playthrough.state.game.school
-  search = Search(school.plan, school.start)
-  var tried = Set<Square>()
-  for index, visit in search.visits {
-    if tried.has(visit.pair.juno) and tried.has(visit.pair.otis) { continue }
-    for who in Who.all { tried.add(visit.pair.square(who)) }
-    view = Atlas(school.plan, visit.pair)
-    if school.plan.squares().all(it => playthrough.state.atlas.has(it) or not view.has(it)) {
-      continue
-    }
-
-    moves = moves_along(search.route_to(index))
-    for entry in moves + List.filled(moves.size, Entry.undo) {
-      expect playthrough.record(entry, Attention.on(:juno)) is none
-    }
-  }
-}
-
-pub fn moves_along(route: [Pair]) -> List<Entry> {
-  List.filled_by(route.size - 1, i => {
-    who = if route[i].juno == route[i + 1].juno { Who.otis } else { Who.juno }
-    way = route[i].square(who).direction_to(route[i + 1].square(who)) else panic("it's a step")
-    Entry.move(who, :go(way))
-  })
 }
 
 fn any_entry(edit rng: Rng) -> Entry {
@@ -101,18 +58,15 @@ test "changing to another journal gives the game that loading it would" {
 }
 
 test "undoing a whole game leaves the first game, and all of the map" {
-  var playthrough = Playthrough(Journal {})
-  first = copy playthrough.state
-  while follow_hint(edit playthrough) {}
-  last = copy playthrough.state
+  var playthrough = won_by_hints(:small, 1)
+  (first, last) = (Playthrough(Journal {}).state, copy playthrough.state)
   for _ in last.game.past { playthrough.record(:undo, Attention.on(:juno)) }
   expect playthrough.state == State { game: first.game, atlas: last.atlas }
   expect first.atlas != last.atlas
 }
 
 test "a saved game can't play on after the win" {
-  var playthrough = Playthrough(Journal {})
-  while follow_hint(edit playthrough) {}
+  playthrough = won_by_hints(:small, 1)
   more: List<Entry> = [:move(:juno, :turn_left), :move(:juno, :back), :move(:otis, :back)]
   reloaded = Playthrough(Journal { entries: playthrough.journal.entries + more })
   expect reloaded.state == playthrough.state

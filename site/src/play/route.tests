@@ -1,4 +1,5 @@
-// The ticket's route, which wins Village school no. 1 at par, and ways to win it less well.
+// A route that wins Village school no. 1 at par, for tests to follow all or part of the way, and
+// ways to win it less well.
 import ../rules/game { Move }
 import ../rules/pair { Who }
 import ../rules/range { Range }
@@ -7,13 +8,13 @@ import ./attention { Attention }
 import ./journal { Entry, Journal }
 import ./playthrough { Playthrough }
 
-pub const walks: List<(Who, Int, Int)> = [
+const walks: List<(Who, Int, Int)> = [
   (:juno, 14, 10), (:otis, 17, 14), (:juno, 13, 13), (:juno, 13, 9), (:otis, 15, 9), (:juno, 15, 8),
   (:otis, 8, 7), (:juno, 7, 5), (:otis, 11, 2), (:juno, 8, 1), (:juno, 7, 5), (:otis, 8, 7),
   (:juno, 5, 8), (:otis, 4, 6), (:juno, 2, 3), (:otis, 1, 1), (:juno, 5, 1), (:juno, 2, 1),
 ]
 
-pub fn walk(edit playthrough: Playthrough, goals: [(Who, Int, Int)]) {
+fn walk(edit playthrough: Playthrough, goals: [(Who, Int, Int)]) {
   for (who, x, y) in goals {
     game = playthrough.state.game
     steps = Range(game.school.plan, game.now.pair, who).steps_to(at(x, y))
@@ -23,6 +24,15 @@ pub fn walk(edit playthrough: Playthrough, goals: [(Who, Int, Int)]) {
     }
   }
 }
+
+pub fn first_walks(count: Int) -> Playthrough {
+  var playthrough = Playthrough(Journal {})
+  walk(edit playthrough, walks[..count])
+  playthrough
+}
+
+// Everything is found, with Juno at (5, 1) and Otis at (1, 1).
+pub fn all_but_last_walk() -> Playthrough { first_walks(walks.size - 1) }
 
 // So many leaps of a step forward and a step back, of which Juno's is the last but one.
 pub fn shuffles(count: Int) -> List<Entry> {
@@ -43,6 +53,12 @@ pub fn all_but_won_after(entries: [Entry]) -> Journal {
   var journal = copy route_after(entries).journal
   _ = (journal.entries.pop(), journal.before_moves.pop())
   journal
+}
+
+// Everything is found. Juno backs from (3, 1) to (4, 1), and then Otis steps from (1, 1) to (2, 1).
+pub fn near_miss(then: [Entry] = []) -> Journal {
+  miss: List<Entry> = [:move(:juno, :back), :move(:otis, :go(:east))]
+  Journal { entries: all_but_won_after([]).entries + miss + then }
 }
 
 test "the route wins in 15 leaps and 171 steps" {

@@ -1,12 +1,11 @@
 import json
 import random
 import test_tabs { BrowserTab, css }
-import ../architect/layout { Scale }
 import ../driving { open_saved, score, status, whereabouts }
 import ../rules/game { Game, Move }
 import ../rules/pair { Who }
-import ./journal { Journal }
-import ./playthrough { Playthrough, follow_hint }
+import ../testing/games { follow_hint, won_by_hints }
+import ./playthrough { Playthrough }
 import ./words
 
 with test_tabs
@@ -38,9 +37,7 @@ pub fn expect_saved(tab: BrowserTab, expected: Journal, game: Game) {
 // The page designs the school again in JavaScript, so this also shows that it gets the same one.
 test "a whole game that was saved is still won in the page, in a school of each size" {
   set_time_limit(120s)
-  var won =
-    Playthrough(Journal { scale: each(Scale.small, Scale.medium, Scale.large), number: 9999 })
-  while follow_hint(edit won) {}
+  won = won_by_hints(each(Scale.small, Scale.medium, Scale.large), 9999)
   tab = open_saved(won.journal)
   expect_to_show(tab, won.state.game)
   expect status(tab) == "Juno and Otis have their own eyes back."

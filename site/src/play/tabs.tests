@@ -3,9 +3,10 @@ import json
 import random
 import test_tabs { css, wait }
 import ../driving { click_square, open_game, open_saved, score, walk_to, whereabouts }
+import ../testing/games { won_by_hints }
 import ./attention { Attention }
 import ./journal { Entry, Journal }
-import ./playthrough { Playthrough, follow_hint }
+import ./playthrough { Playthrough }
 import ./saving { expect_saved, expect_to_show, keys }
 
 with test_tabs
@@ -71,8 +72,7 @@ test "a walk in one tab stops when someone plays in another" {
 
 test "when one tab goes on to the next school, another stops celebrating" {
   set_time_limit(120s)
-  var won = Playthrough(Journal {})
-  while follow_hint(edit won) {}
+  won = won_by_hints(:small, 1)
   tab = open_saved(won.journal)
   wait(3s)
   expect tab.is_visible("Swapped back!")

@@ -7,13 +7,7 @@ import ../rules/sketches { at }
 import ./attention { Attention }
 import ./journal { Entry, Journal }
 import ./playthrough { Playthrough }
-import ./route { all_but_won_after, route_after, there_and_back, walk, walks }
-
-// Everything is found. Juno backs from (3, 1) to (4, 1), and then Otis steps from (1, 1) to (2, 1).
-pub fn near_miss(then: [Entry] = []) -> Journal {
-  miss: List<Entry> = [:move(:juno, :back), :move(:otis, :go(:east))]
-  Journal { entries: all_but_won_after([]).entries + miss + then }
-}
+import ./route { first_walks, near_miss, route_after, there_and_back }
 
 fn expect_refusal(playthrough: Playthrough, who: Who, refusal: Refusal) {
   var tried = copy playthrough
@@ -48,9 +42,7 @@ test "a step isn't taken back if the friend has been on its square since, even i
 // Without this, a pupil could step up to a window, watch the friend through a swing door, and have
 // their own leap for nothing.
 test "a step isn't taken back if the friend's later steps couldn't have been seen without it" {
-  var playthrough = Playthrough(Journal {})
-  walk(edit playthrough, walks[..6])
-  expect_refusal(playthrough, :otis, :out_of_sight)
+  expect_refusal(first_walks(6), :otis, :out_of_sight)
 }
 
 test "a Take back can win the game" {
@@ -87,8 +79,7 @@ fn game_after(start: Game, moves: [Made]) -> Game? {
 test "among any moves and Undos, a Take back leaves the game as if its move had never been made" {
   set_time_limit(120s)
   walks_done = each(0, 2, 5, 8, 17)
-  var playthrough = Playthrough(Journal {}), rng = random.new(walks_done)
-  walk(edit playthrough, walks[..walks_done])
+  var playthrough = first_walks(walks_done), rng = random.new(walks_done)
   start = Playthrough(Journal {}).state.game
   var moves = playthrough.journal.entries.map(entry => {
     :move(who, move) = entry else panic("the route is all moves")

@@ -4,9 +4,10 @@ import random
 import test_tabs { BrowserTab, wait }
 import ../driving { leaps, open_game, school, score, start_school, whereabouts }
 import ../rules/sketches { at }
+import ../testing/games { follow_hint }
 import ./attention { Attention }
 import ./journal { Journal }
-import ./playthrough { Playthrough, follow_hint }
+import ./playthrough { Playthrough }
 import ./saving { expect_saved, expect_to_show, keys, saved_in }
 
 with test_tabs

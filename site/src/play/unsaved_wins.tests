@@ -3,10 +3,11 @@ import json
 import random
 import test_tabs { BrowserTab, wait }
 import ../driving { open_game, open_saved, school, start_school, status }
+import ../testing/games { card_of, follow_hint, won_by_hints }
 import ../ui/report_card { route_row, rows }
-import ./card { Card, card_of, won_by_hints }
+import ./card { Card }
 import ./journal { Journal, Number }
-import ./playthrough { Playthrough, follow_hint }
+import ./playthrough { Playthrough }
 import ./route { all_but_won_after, route_after, shuffles }
 import ./unsaved_moves { press_with_no_room, says_it_could_not_save }
 
@@ -19,7 +20,7 @@ fn open_with_unsaved_win() -> BrowserTab {
 }
 
 // Only the last hint is followed in the page, since a whole game would take minutes.
-fn win_by_hints(tab: BrowserTab, number: Number) {
+fn win_school(tab: BrowserTab, number: Number) {
   var played = Playthrough(Journal { number }), all_but_won = Journal {}
   while not played.state.game.is_won() {
     all_but_won = played.journal
@@ -46,7 +47,7 @@ test "a tab with an unsaved win shows another's, and saves its own and its later
     tab.show()
   } else {
     other = open_game()
-    win_by_hints(other, 2)
+    win_school(other, 2)
     if each(true, false) { other.close() }
   }
 
@@ -54,7 +55,7 @@ test "a tab with an unsaved win shows another's, and saves its own and its later
   tab.press("escape")
   expect rows(tab) == [route_row, second]
 
-  win_by_hints(tab, 3)
+  win_school(tab, 3)
   start_school(tab, 4)
   expect not says_it_could_not_save(tab)
   tab.reload()

@@ -1,7 +1,8 @@
 import ../architect/architect { design }
 import ../architect/layout { Scale }
+import ./plain_searches { turns_by_brute_force }
 import ./school { School }
-import ./search { Search, turns_by_brute_force }
+import ./search { Search }
 import ./sketches { Feature, at, plan_with, sketch }
 
 test "the map gains what either pupil sees, and keeps it" {

@@ -1,12 +1,12 @@
 import random
 import ../architect/architect
 import ../architect/layout { Scale }
-import ./countdown { fewest_leaps_by_brute_force, small_school }
 import ./game { Move }
 import ./grid { Direction }
-import ./sketches { Coordinate, Feature }
+import ./plain_searches { fewest_leaps_by_brute_force }
+import ./sketches { Coordinate, Feature, small_school }
 
-fn follow(edit game: Game, hint: Hint) {
+fn walk_to_star(edit game: Game, hint: Hint) {
   steps = Range(game.school.plan, game.now.pair, hint.who).steps_to(hint.square)
   expect not steps.is_empty()
   for direction in steps { expect game.play(hint.who, :go(direction)) is none }
@@ -23,20 +23,20 @@ test "hints win the game, however far the pupils have wandered" {
 
   for _ in 0..100 {
     if game.is_won() { break }
-    follow(edit game, hint_for(game) else panic("there's always a way"))
+    walk_to_star(edit game, hint_for(game) else panic("there's always a way"))
   }
 
   expect game.is_won() and hint_for(game) is none
 }
 
-fn win_by_hints(edit game: Game) {
-  for _ in 0..100 { follow(edit game, hint_for(game) else break) }
+fn play_out_hints(edit game: Game) {
+  for _ in 0..100 { walk_to_star(edit game, hint_for(game) else break) }
   expect game.is_won()
 }
 
 fn expect_hints_to_be_best(take game: Game) {
   fewest = game.now.leaps + fewest_leaps_by_brute_force(game)
-  win_by_hints(edit game)
+  play_out_hints(edit game)
   expect game.now.leaps == fewest
 }
 
@@ -56,7 +56,7 @@ test "hints win in as few leaps as a plain search, from partway through real sch
   number = each(1..=4)
   var game = Game(architect.design(:small, number)), rng = random.new(number)
   for _ in 0..3 * number {
-    follow(edit game, hint_for(game) else panic("it isn't won yet"))
+    walk_to_star(edit game, hint_for(game) else panic("it isn't won yet"))
   }
 
   for _ in 0..300 {
@@ -69,7 +69,7 @@ test "hints win in as few leaps as a plain search, from partway through real sch
 test "from the start, hints win at par" {
   set_time_limit(120s)
   var game = Game(architect.design(each(Scale.small, Scale.medium, Scale.large), each(1..=5)))
-  win_by_hints(edit game)
+  play_out_hints(edit game)
   expect game.now.leaps == game.school.par()
 }
 
@@ -77,6 +77,6 @@ test "hints carry on a leap for free, but can't make up for a wasted one" {
   (who, leaps) = each((Who.juno, 15), (Who.otis, 16))
   var game = Game(architect.design(:small, 1))
   for move in [Move.forward, :back] { expect game.play(who, move) is none }
-  win_by_hints(edit game)
+  play_out_hints(edit game)
   expect game.now.leaps == leaps
 }

@@ -1,33 +1,8 @@
+import ./plain_searches { turns_by_brute_force }
 import ./sketches { Feature, at, plan_with, sketch }
 
 fn fewest_turns(search: Search, pair: Pair) -> Int? {
   search.visits.first_where(visit => visit.pair == pair)?.turns
-}
-
-// The plain way: keep trying every step from every position, until nothing gets any cheaper.
-pub fn turns_by_brute_force(plan: Plan, start: Pair) -> Map<Pair, Int> {
-  var costs = Map<(Pair, Who?), Int>(), has_changed = true
-  costs[(start, none)] = 0
-  while has_changed {
-    has_changed = false
-    for (pair, last_walker), turns in copy costs {
-      for who in Who.all {
-        for direction in Direction.all {
-          if refusal(plan, pair, who, direction) is not none { continue }
-          cost = if last_walker == who { turns } else { turns + 1 }
-          key = (pair.stepped(who, direction), some(who))
-          if cost < (costs.get(key) else cost + 1) {
-            costs[key] = cost
-            has_changed = true
-          }
-        }
-      }
-    }
-  }
-
-  var fewest = Map<Pair, Int>()
-  for (pair, _), turns in costs { fewest[pair] = min(turns, fewest.get(pair) else turns) }
-  fewest
 }
 
 test "the search finds every position, by the fewest turns" (features: List<Feature>) {

@@ -1,6 +1,9 @@
 // Small plans for tests, drawn as text.
 import ./grid { Square }
+import ./pair { Pair }
 import ./plan { Barrier, Plan, Tile, high_ceiling, stair_rise }
+import ./school { Equipment, Piece, School }
+import ./search { Search }
 
 pub fn at(x: Int, y: Int) -> Square { Square { x, y } }
 
@@ -68,4 +71,18 @@ pub fn plan_with(features: [Feature]) -> Plan {
 pub fn unfurnished(take plan: Plan) -> Plan {
   for square in plan.squares() { plan.edit_tile(square).furniture = none }
   plan
+}
+
+// Leaves up to three pieces, on those of the spots that the pupils can get to.
+pub fn small_school(features: [Feature], spots: [(Coordinate, Coordinate)]) -> School? {
+  start = Pair { juno: at(1, 1), otis: at(2, 1) }
+  search = Search(plan_with(features), start)
+  reached = search.squares_reached()
+  squares = spots.map(((x, y)) => at(x, y)).filter(it => reached.has(it) and not start.has(it))
+  pieces = List.filled_by(min(3, squares.size), i => Piece {
+    equipment: Equipment.all[i],
+    square: squares[i],
+  })
+
+  School.of(search, [], pieces)
 }

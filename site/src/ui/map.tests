@@ -4,7 +4,8 @@ import ../driving {
   open_game, open_saved, point_at_square, score, status, walk_to,
 }
 import ../play/journal { Journal }
-import ../play/playthrough { Playthrough, explore, follow_hint }
+import ../play/playthrough { Playthrough }
+import ../testing/games { explore, follow_hint }
 
 with test_tabs
 

@@ -2,10 +2,10 @@ import test_tabs { BrowserTab, TestColor, css, wait }
 import ../architect/architect
 import ../driving { climb_to_balcony, is_blue, is_gold, is_orange, open_game, open_saved, walk_to }
 import ../play/journal { Journal }
-import ../play/playthrough { moves_along }
 import ../rules/pair { Pair }
 import ../rules/search { Search }
 import ../rules/sketches { at }
+import ../testing/games { moves_along }
 
 with test_tabs
 

@@ -1,11 +1,11 @@
 import json
 import test_tabs { BrowserTab, css, role, wait }
 import ../driving { is_orange, leaps, map_color, open_game, open_saved, school, score }
-import ../play/card { Card, card_of, won_by_hints }
+import ../play/card { Card }
 import ../play/journal { Journal }
-import ../play/playthrough { Playthrough }
-import ../play/route { all_but_won_after, route_after, shuffles, walk, walks }
+import ../play/route { all_but_won_after, first_walks, route_after, shuffles }
 import ../play/saving { saved_in }
+import ../testing/games { card_of, won_by_hints }
 
 with test_tabs
 
@@ -94,9 +94,7 @@ test "Play again doesn't ask if the game has no steps in it, or is won" {
 // A journal is saved just as it was before there was a card.
 test "a game that an earlier version saved goes on the card if it stands won" {
   set_time_limit(120s)
-  var begun = Playthrough(Journal {})
-  walk(edit begun, walks[..2])
-  tab = open_saved(begun.journal)
+  tab = open_saved(first_walks(2).journal)
   expect (leaps(tab), score(tab)[0]) == ("2 leaps, par 15", "29 steps") and rows(tab).is_empty()
 
   tab.store(:local, "game", json.encode(route_after([]).journal), is_heard: false)

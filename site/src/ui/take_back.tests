@@ -5,11 +5,8 @@ import ../driving {
   click_square, hold, is_blue, is_orange, leaps, map_color, open_game, open_saved, score, status,
   walk_to, whereabouts,
 }
-import ../play/journal { Journal }
-import ../play/playthrough { Playthrough }
-import ../play/route { all_but_won_after, walk, walks }
+import ../play/route { all_but_won_after, first_walks, near_miss }
 import ../play/saving { saved_in }
-import ../play/take_back { near_miss }
 import ../rules/grid { Direction }
 
 with test_tabs
@@ -31,12 +28,6 @@ fn expect_pupils(tab: BrowserTab, juno: (Int, Int, Direction), otis: (Int, Int, 
   expect is_blue(map_color(tab, F64(otis.0) - 0.29, F64(otis.1)))
   expect whereabouts(tab)[0].ends_with("facing {juno.2.name}")
   expect whereabouts(tab)[1].ends_with("facing {otis.2.name}")
-}
-
-fn open_after_walks(count: Int) -> BrowserTab {
-  var playthrough = Playthrough(Journal {})
-  walk(edit playthrough, walks[..count])
-  open_saved(playthrough.journal)
 }
 
 test "1. each key takes back its own pupil's turn, and a button needs a move to take back" {
@@ -121,7 +112,7 @@ test "5. the map isn't rubbed out" {
 
 test "6. equipment is put back, and can be found again" {
   set_time_limit(120s)
-  tab = open_after_walks(3)
+  tab = open_saved(first_walks(3).journal)
   expect tab.texts(css("header li"))[0] == "Prism Found"
   press_all(tab, ["left", "q"])
   expect_pupils(tab, (13, 12, :south), (17, 14, :south))
@@ -195,7 +186,7 @@ test "a refusal says why and changes nothing, until the friend's move has been t
 
 test "a refusal says when the friend's steps needed watching, or would have won" {
   set_time_limit(120s)
-  tab = open_after_walks(6)
+  tab = open_saved(first_walks(6).journal)
   tab.press("backspace")
   expect status(tab).starts_with(
     "Otis can’t take that step back: Juno has since stepped out of sight of that square."

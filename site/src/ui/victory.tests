@@ -3,44 +3,23 @@ import test_tabs { BrowserTab, css, role, wait }
 import ../driving {
   click_square, is_gold, leaps, map_color, open_saved, score, status, walk_to, whereabouts,
 }
-import ../play/card { won_by_hints }
 import ../play/journal { Entry, Journal }
 import ../play/playthrough { Playthrough }
-import ../play/route { all_but_won_after, route_after, shuffles, walk, walks }
+import ../play/route { all_but_last_walk, all_but_won_after, route_after, shuffles }
 import ../play/saving { saved_in }
-import ../rules/hint { hint_for }
-import ../rules/range { Range }
 import ../rules/sketches { at }
+import ../testing/games { won_by_hints }
 
 with test_tabs
 
-// Opens a game that's one hint from its end, with Juno at (5, 1) and Otis at (1, 1), and plays any
-// `more` entries. Returns the tab, and how many steps the whole game takes by hints alone.
-fn open_near_the_end(more: [Entry] = []) -> (BrowserTab, Int) {
-  var saved = Journal {}, game = Playthrough(saved).state.game, last_turn = 0
-  while hint_for(game) is some(hint) {
-    last_turn = saved.entries.size
-    for direction in Range(game.school.plan, game.now.pair, hint.who).steps_to(hint.square) {
-      expect game.play(hint.who, :go(direction)) is none
-      saved.entries.push(:move(hint.who, :go(direction)))
-    }
-  }
-
-  steps = saved.entries.size
-  saved.entries.truncate(last_turn)
-  saved.entries.extend(more)
-  (open_saved(saved), steps)
-}
-
-// Opens a game that's one step from its end, and takes that step.
-fn win_by_hand() -> BrowserTab {
-  (tab, _) = open_near_the_end(more: List.filled(2, Entry.move(:juno, :go(:west))))
+fn open_and_win() -> BrowserTab {
+  tab = open_saved(all_but_won_after([]))
   tab.press("w")
   expect status(tab) == "Juno and Otis have their own eyes back."
   tab
 }
 
-fn follow_hint(tab: BrowserTab) {
+fn walk_by_hint(tab: BrowserTab) {
   tab.press("h")
   tab.press("h")
   wait(10s)
@@ -48,13 +27,13 @@ fn follow_hint(tab: BrowserTab) {
 
 test "with everything found, standing side by side swaps the views back" {
   set_time_limit(120s)
-  (tab, steps) = open_near_the_end()
+  tab = open_saved(all_but_last_walk().journal)
   expect status(tab) == "That’s everything! Stand side by side to swap back."
-  follow_hint(tab)
+  walk_by_hint(tab)
   expect tab.texts(css("figcaption"))
     == ["Juno sees through Juno’s own eyes", "Otis sees through Otis’s own eyes"]
-  expect tab.texts(css("dd"))
-    == ["Pass", "15", "15", "{steps}", score(tab)[1].replace(" mapped", ""), "1"]
+  expect tab.texts(css("dd")) == ["Pass", "15", "15", "171", "96%", "1"]
+    and score(tab)[1] == "96% mapped"
 
   tab.click("On to Town school no. 1")
   expect tab.texts(css("hgroup p")) == ["Town school no. 1"] and score(tab)[0] == "0 steps"
@@ -63,9 +42,7 @@ test "with everything found, standing side by side swaps the views back" {
 
 test "a walk ends where the pupils meet, even if that's short of its dot" {
   set_time_limit(120s)
-  var played = Playthrough(Journal {})
-  walk(edit played, walks[..walks.size - 1])
-  tab = open_saved(played.journal)
+  tab = open_saved(all_but_last_walk().journal)
   expect score(tab)[0] == "168 steps"
   walk_to(tab, 1, 2)
   expect Playthrough(saved_in(tab)).state.game.now.pair.juno == at(2, 1)
@@ -75,13 +52,13 @@ test "a walk ends where the pupils meet, even if that's short of its dot" {
 
 test "after the end the pupils stay put, but the last step can be undone" {
   set_time_limit(120s)
-  (tab, steps) = open_near_the_end()
-  follow_hint(tab)
+  tab = open_saved(all_but_last_walk().journal)
+  walk_by_hint(tab)
   tab.click("Stay here")
   before = whereabouts(tab)
   tab.press("a")
   tab.press("down")
-  expect whereabouts(tab) == before and score(tab)[0] == "{steps} steps" and tab.is_disabled("Hint")
+  expect whereabouts(tab) == before and score(tab)[0] == "171 steps" and tab.is_disabled("Hint")
 
   tab.click("Undo")
   expect status(tab) == "That’s everything! Stand side by side to swap back."
@@ -90,7 +67,8 @@ test "after the end the pupils stay put, but the last step can be undone" {
 test "a hint's star goes when the game is won some other way" {
   set_time_limit(120s)
   west = Entry.move(:juno, :go(:west))
-  (tab, _) = open_near_the_end(more: [west, west, :move(:otis, :go(:south)), west])
+  more: List<Entry> = [west, west, :move(:otis, :go(:south)), west]
+  tab = open_saved(Journal { entries: all_but_last_walk().journal.entries + more })
 
   // Juno is at (2, 1) and Otis at (1, 2), so they can meet by (2, 2) or by (1, 1).
   tab.press("h")
@@ -102,7 +80,7 @@ test "a hint's star goes when the game is won some other way" {
 
 test "the score is shown after Help, if that was opened as the game ended" {
   set_time_limit(120s)
-  tab = win_by_hand()
+  tab = open_and_win()
   tab.press("?")
   wait(5s)
   tab.click("Play")
@@ -112,7 +90,7 @@ test "the score is shown after Help, if that was opened as the game ended" {
 test "a win is celebrated just once, and never over another dialog, however long that's open" {
   set_time_limit(120s)
   (key, time_open) = (each("?", "n"), each(1s, 10s))
-  tab = win_by_hand()
+  tab = open_and_win()
   tab.press(key)
   wait(time_open)
   expect tab.count(role(:dialog)) == 1 and not tab.is_visible("Swapped back!")
