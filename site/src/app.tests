@@ -1,5 +1,6 @@
 import test_tabs { css, role }
-import ./driving { open_game, score }
+import ./testing/driving { open_game }
+import ./testing/reading { score }
 
 with test_tabs
 

@@ -1,25 +1,15 @@
 // The whole game fits a phone's screen.
-import json
 import test_tabs { BoundingBox, BrowserTab, css, open_blank_tab, role, wait }
 import ./architect/layout { Scale }
-import ./driving { open_game, place_on_map, score }
 import ./play/journal { Journal }
+import ./testing/driving { open_game, open_on_phone }
 import ./testing/games { won_by_hints }
+import ./testing/reading { place_on_map, score }
+import ./testing/saves { store_game }
 
 with test_tabs
 
 const small_phones = [(375, 553), (360, 640), (568, 320)]
-
-pub fn open_on_phone(journal: Journal, width: Int, height: Int) -> BrowserTab {
-  tab = open_blank_tab()
-  tab.add_touch_screen()
-  tab.resize(width, height)
-  tab.store(:local, "game", json.encode(journal))
-  tab.visit("/")
-  tab.set_frame_rate(4)
-  tab.set_reduced_motion(true)
-  tab
-}
 
 test "the page fits a phone" {
   tab = open_game()
@@ -40,7 +30,7 @@ test "on a phone either way up, the views, the map, the status line and every bu
   set_time_limit(120s)
   tab = open_blank_tab()
   if each(true, false) { tab.add_touch_screen() }
-  tab.store(:local, "game", json.encode(Journal { scale: :large }))
+  store_game(tab, Journal { scale: :large })
   tab.visit("/")
   for (width, height) in [(844, 390), (390, 844)] {
     tab.resize(width, height)

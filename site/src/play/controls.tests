@@ -1,6 +1,7 @@
 // The keys that move the pupils.
 import test_tabs { wait }
-import ../driving { is_orange, map_color, open_game, score, whereabouts }
+import ../testing/driving { open_game, press_all }
+import ../testing/reading { counter_at, is_orange, score, whereabouts }
 
 with test_tabs
 
@@ -15,7 +16,7 @@ test "of forward and back, the later key counts, and letting go of it stops the 
   tab.key_up("s")
   expect score(tab)[0] == "5 steps"
   wait(2s)
-  expect score(tab)[0] == "5 steps" and is_orange(map_color(tab, 7.71, 13))
+  expect score(tab)[0] == "5 steps" and is_orange(counter_at(tab, 8, 13))
 }
 
 test "hiding the tab lets go of a held key" {
@@ -33,7 +34,7 @@ test "hiding the tab lets go of a held key" {
 
 test "a pupil's key works with Shift, but not with Alt, Ctrl or Meta" {
   tab = open_game()
-  for key in ["alt+w", "ctrl+d", "alt+left", "meta+up"] { tab.press(key) }
+  press_all(tab, ["alt+w", "ctrl+d", "alt+left", "meta+up"])
   expect whereabouts(tab) == ["Science lab, facing north", "Science lab, facing south"]
   expect score(tab)[0] == "0 steps" and tab.is_disabled("Undo")
   tab.press("shift+w")

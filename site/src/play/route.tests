@@ -14,6 +14,9 @@ const walks: List<(Who, Int, Int)> = [
   (:juno, 5, 8), (:otis, 4, 6), (:juno, 2, 3), (:otis, 1, 1), (:juno, 5, 1), (:juno, 2, 1),
 ]
 
+// The report card's row for a win by the route, as the page shows it.
+pub const route_row = "Village school no. 1 | 15 | A | 15 | 171 | 96% | Play again"
+
 fn walk(edit playthrough: Playthrough, goals: [(Who, Int, Int)]) {
   for (who, x, y) in goals {
     game = playthrough.state.game

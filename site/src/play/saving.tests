@@ -1,38 +1,12 @@
-import json
 import random
-import test_tabs { BrowserTab, css }
-import ../driving { open_saved, score, status, whereabouts }
-import ../rules/game { Game, Move }
-import ../rules/pair { Who }
+import test_tabs
+import ../testing/driving { open_saved, pupil_keys }
 import ../testing/games { follow_hint, won_by_hints }
+import ../testing/reading { expect_to_show, score, status }
+import ../testing/saves { expect_saved }
 import ./playthrough { Playthrough }
-import ./words
 
 with test_tabs
-
-pub const keys: List<(Text, Who, Move)> = [
-  ("w", :juno, :forward), ("a", :juno, :turn_left), ("s", :juno, :back), ("d", :juno, :turn_right),
-  ("up", :otis, :forward), ("left", :otis, :turn_left), ("down", :otis, :back),
-  ("right", :otis, :turn_right),
-]
-
-pub fn expect_to_show(tab: BrowserTab, game: Game) {
-  expect whereabouts(tab) == Who.all.map(who => words.whereabouts(game, who))
-  expect score(tab)[0] == game.now.steps.with_noun("step", "steps")
-  expect tab.count(css("header li.found")) == game.school.caches.size - game.now.missing.size
-}
-
-pub fn saved_in(tab: BrowserTab) -> Journal {
-  text = tab.stored(:local, "game") else return Journal {}
-  json.try_decode<Journal>(text) else panic("the page's own save can be read")
-}
-
-// Every move that can be undone has its attention saved. undo.tests checks that it's the right one.
-pub fn expect_saved(tab: BrowserTab, expected: Journal, game: Game) {
-  saved = saved_in(tab)
-  expect saved.is_in_school_of(expected) and saved.entries == expected.entries
-  expect saved.before_moves.size == game.past.size
-}
 
 // The page designs the school again in JavaScript, so this also shows that it gets the same one.
 test "a whole game that was saved is still won in the page, in a school of each size" {
@@ -52,7 +26,7 @@ test "the page saves every move and Undo of both players, and a reload changes n
   var game = copy begun.state.game, entries = copy begun.journal.entries
   for _ in 0..2 {
     for _ in 0..30 {
-      (key, who, move) = keys[rng.below(keys.size)]
+      (key, who, move) = pupil_keys[rng.below(pupil_keys.size)]
       if rng.chance(0.25) {
         tab.press("u")
         game.undo()

@@ -1,13 +1,14 @@
 // The game is open in several tabs, which share what's saved.
 import json
 import random
-import test_tabs { css, wait }
-import ../driving { click_square, open_game, open_saved, score, walk_to, whereabouts }
+import test_tabs { wait }
+import ../testing/driving { click_square, open_game, open_saved, pupil_keys, start_school, walk_to }
 import ../testing/games { won_by_hints }
+import ../testing/reading { expect_to_show, school, score, whereabouts }
+import ../testing/saves { expect_saved, store_game }
 import ./attention { Attention }
 import ./journal { Entry, Journal }
 import ./playthrough { Playthrough }
-import ./saving { expect_saved, expect_to_show, keys }
 
 with test_tabs
 
@@ -29,15 +30,13 @@ test "whichever tab each thing is done in, all of it is saved, and every tab sho
     tab = tabs[rng.below(tabs.size)]
     if round == 15 {
       number = 1 + rng.below(2)
-      tab.press("n")
-      tab.type("School number", "{number}")
-      tab.click("Start")
+      start_school(tab, number)
       expected = Playthrough(Journal { number })
     } else if rng.chance(0.2) and not expected.state.game.past.is_empty() {
       tab.press("u")
       expected.record(:undo, Attention.on(:juno))
     } else {
-      (key, who, move) = keys[rng.below(keys.size)]
+      (key, who, move) = pupil_keys[rng.below(pupil_keys.size)]
       tab.press(key)
       expected.record(:move(who, move), Attention.on(who))
     }
@@ -51,7 +50,7 @@ test "a tab that slept through another's moves goes on from them" {
   tab = open_game()
   step = Entry.move(:juno, :forward)
   tab.hide()
-  tab.store(:local, "game", json.encode(Journal { entries: [step] }), is_heard: false)
+  store_game(tab, Journal { entries: [step] }, is_heard: false)
   tab.show()
   tab.press("s")
   expect tab.stored(:local, "game") == json.encode(Journal {
@@ -76,8 +75,8 @@ test "when one tab goes on to the next school, another stops celebrating" {
   tab = open_saved(won.journal)
   wait(3s)
   expect tab.is_visible("Swapped back!")
-  tab.store(:local, "game", json.encode(won.journal.sequel()))
-  expect tab.texts(css("hgroup p")) == ["Town school no. 1"] and not tab.is_visible("Swapped back!")
+  store_game(tab, won.journal.sequel())
+  expect school(tab) == "Town school no. 1" and not tab.is_visible("Swapped back!")
 }
 
 test "an open game outlasts a save that's been erased, or can't be read" {

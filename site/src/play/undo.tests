@@ -1,17 +1,17 @@
 // Undo brings back what the players were looking at.
 import random { Rng }
 import test_tabs { BrowserTab, TestColor, css, wait }
-import ../driving {
-  click_square, is_blue, is_orange, map_color, open_game, open_saved, status, walk_to, whereabouts,
-}
 import ../rules/pair { Who }
-import ../ui/pane { view_color }
+import ../testing/driving { click_square, open_game, open_saved, pupil_keys, walk_to }
+import ../testing/reading {
+  counter_at, is_blue, is_orange, map_color, status, view_color, walker, whereabouts,
+}
+import ../testing/saves { saved_in }
 import ./journal { Journal }
-import ./saving { keys, saved_in }
 
 with test_tabs
 
-data Picture { walking: List<Text>, whereabouts: List<Text>, views: List<TestColor> }
+data Picture { walking: Text, whereabouts: List<Text>, views: List<TestColor> }
 
 // The views are sampled above the floor, where a hint's star or a refusal's cross would be.
 fn picture_of(tab: BrowserTab) -> Picture {
@@ -24,7 +24,7 @@ fn picture_of(tab: BrowserTab) -> Picture {
     }
   }
 
-  Picture { walking: tab.texts(css(".pad.walking strong")), whereabouts: whereabouts(tab), views }
+  Picture { walking: walker(tab), whereabouts: whereabouts(tab), views }
 }
 
 // The pupils whose eyes have their friend's jumper in the middle of the view. From the front, the
@@ -50,7 +50,7 @@ fn after(tab: BrowserTab, presses: [Str]) -> Picture {
 test "undoing the friend's turn brings back the views, the walker and her dots" {
   tab = open_game()
   before = after(tab, ["d"])
-  expect before.walking == ["Juno"] and before.whereabouts[0] == "Science lab, facing east"
+  expect before.walking == "Juno" and before.whereabouts[0] == "Science lab, facing east"
   expect after(tab, ["left", "u"]) == before
   expect is_orange(map_color(tab, 9, 13)) and watchers(tab) == [:otis]
 }
@@ -59,7 +59,7 @@ test "undoing the first move brings back the views that the school opened with" 
   tab = open_game()
   opening = after(tab, [])
   expect after(tab, ["left", "u"]) == opening
-  expect opening.walking == ["Juno"] and watchers(tab) == [:juno, :otis]
+  expect opening.walking == "Juno" and watchers(tab) == [:juno, :otis]
 }
 
 test "undoing a walk goes back to before the click, by way of the look round at its end" {
@@ -71,11 +71,11 @@ test "undoing a walk goes back to before the click, by way of the look round at 
   walk_to(tab, 7, 9)
   at_window = picture_of(tab)
   expect after(tab, ["d", "u"]) == at_window
-  expect at_window.walking == ["Otis"] and watchers(tab) == [:juno, :otis]
+  expect at_window.walking == "Otis" and watchers(tab) == [:juno, :otis]
 
   expect after(tab, ["u", "u"]) == chosen and chosen.views != unchosen.views
-  expect chosen.walking == ["Otis"] and chosen.whereabouts[1] == "Science lab, facing south"
-  expect is_blue(map_color(tab, 6.71, 11))
+  expect chosen.walking == "Otis" and chosen.whereabouts[1] == "Science lab, facing south"
+  expect is_blue(counter_at(tab, 7, 11))
 }
 
 test "Undo brings the views back after a reload, and they outlast another" {
@@ -118,12 +118,12 @@ test "undoing a move that an earlier version saved chooses the pupil who made it
   tab.store(:local, "game", `{"scale":"small","number":1,"entries":` + moves + "}")
   tab.reload()
   expect whereabouts(tab) == ["Science lab, facing east", "Science lab, facing east"]
-  expect after(tab, []).walking == ["Otis"] and watchers(tab) == [:juno, :otis]
+  expect after(tab, []).walking == "Otis" and watchers(tab) == [:juno, :otis]
 
   undone = after(tab, ["u"])
-  expect undone.walking == ["Otis"] and undone.whereabouts[1] == "Science lab, facing south"
+  expect undone.walking == "Otis" and undone.whereabouts[1] == "Science lab, facing south"
   expect after(tab, ["d", "u"]) == undone
-  expect after(tab, ["u"]).walking == ["Juno"]
+  expect after(tab, ["u"]).walking == "Juno"
 }
 
 test "Undo leap brings back the picture from just before the leap's first step" {
@@ -138,7 +138,7 @@ test "Undo leap brings back the picture from just before the leap's first step" 
 
 test "undoing a leap that an earlier version saved chooses the pupil who made it" {
   tab = open_saved(Journal { entries: [:move(:otis, :back), :move(:juno, :turn_left)] })
-  expect after(tab, ["l"]).walking == ["Otis"] and tab.is_disabled("Undo")
+  expect after(tab, ["l"]).walking == "Otis" and tab.is_disabled("Undo")
 }
 
 test "after a Take back the pupil looks ahead, and Undo still brings back the friend's note" {
@@ -148,7 +148,7 @@ test "after a Take back the pupil looks ahead, and Undo still brings back the fr
   expect after(tab, ["a", "left", "right", "q"]) == ahead and watchers(tab) == [:otis]
   tab.reload()
   expect after(tab, []) == ahead
-  expect after(tab, ["u"]).walking == ["Otis"]
+  expect after(tab, ["u"]).walking == "Otis"
   expect after(tab, ["u"]) == ahead
 }
 
@@ -167,7 +167,7 @@ fn watch(tab: BrowserTab, edit pictures: List<Picture>, deed: fn()) -> ignorable
 fn do_anything(tab: BrowserTab, edit pictures: List<Picture>, edit rng: Rng) {
   name = css(".pad.{Who.all[rng.below(2)].name} .name")
   match rng.below(7) {
-    0 => watch(tab, edit pictures, () => tab.press(keys[rng.below(keys.size)].0))
+    0 => watch(tab, edit pictures, () => tab.press(pupil_keys[rng.below(pupil_keys.size)].0))
     1 => watch(tab, edit pictures, () => tab.click("{Who.all[rng.below(2)].title}: turn left"))
     2 => tab.click(name)
     3 => watch(tab, edit pictures, () => click_square(tab, 7 + rng.below(3), 9 + rng.below(5)))

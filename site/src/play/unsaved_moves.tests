@@ -1,31 +1,19 @@
 // What becomes of moves that there was no room to save.
-import json
 import random
-import test_tabs { BrowserTab, wait }
-import ../driving { leaps, open_game, school, score, start_school, whereabouts }
+import test_tabs { BrowserTab }
 import ../rules/sketches { at }
+import ../testing/driving { open_game, pupil_keys, start_school, walk_by_hint }
 import ../testing/games { follow_hint }
+import ../testing/reading { expect_to_show, leaps, school, score, whereabouts }
+import ../testing/saves {
+  expect_saved, press_with_no_room, saved_in, says_it_could_not_save, says_moves_were_lost,
+  store_game,
+}
 import ./attention { Attention }
 import ./journal { Journal }
 import ./playthrough { Playthrough }
-import ./saving { expect_saved, expect_to_show, keys, saved_in }
 
 with test_tabs
-
-pub fn says_it_could_not_save(tab: BrowserTab) -> Bool {
-  tab.screen().contains("Your changes couldn't be saved on this device.")
-}
-
-fn says_moves_were_lost(tab: BrowserTab) -> Bool {
-  tab.screen().contains("unsaved moves were lost")
-}
-
-pub fn press_with_no_room(tab: BrowserTab, key: Str) {
-  tab.set_storage_full(true)
-  tab.press(key)
-  tab.set_storage_full(false)
-  expect says_it_could_not_save(tab)
-}
 
 fn open_with_unsaved_step() -> BrowserTab {
   tab = open_game()
@@ -42,15 +30,11 @@ test "a tab with unsaved moves changes to another's game and says so, even if it
     var played = Playthrough(Journal { number: 2 })
     for _ in 0..4 { follow_hint(edit played) }
     tab.hide()
-    tab.store(:local, "game", json.encode(played.journal), is_heard: false)
+    store_game(tab, played.journal, is_heard: false)
     tab.show()
   } else {
     start_school(other, 2)
-    for _ in 0..4 {
-      other.press("h")
-      other.press("h")
-      wait(5s)
-    }
+    for _ in 0..4 { walk_by_hint(other) }
   }
 
   expect school(tab) == "Village school no. 2"
@@ -104,7 +88,7 @@ test "nothing that's done in a tab is saved over a game that it hasn't shown" {
   for i, key in ["d", "u", "l", "q", "h", "n"] {
     if has_failed { press_with_no_room(tab, "left") }
     missed = Journal { entries: List.filled(i + 1, :hint) + [:move(:juno, :forward)] }
-    tab.store(:local, "game", json.encode(missed), is_heard: false)
+    store_game(tab, missed, is_heard: false)
     if key == "n" { start_school(tab, 2) } else { tab.press(key) }
     expect saved_in(tab) == missed and school(tab) == missed.title()
     expect_to_show(tab, Playthrough(missed).state.game)
@@ -141,7 +125,7 @@ test "however tabs play, sleep and run out of room, each shows the saved game or
     if deed < 2 {
       // A third tab saves, and only this one sleeps through it.
       saved.record(:move(:otis, :turn_left), Attention.on(:otis))
-      tab.store(:local, "game", json.encode(saved.journal), is_heard: false)
+      store_game(tab, saved.journal, is_heard: false)
       model.is_behind = true
     } else if deed < 4 {
       tab.hide()
@@ -150,7 +134,7 @@ test "however tabs play, sleep and run out of room, each shows the saved game or
     } else {
       has_room = rng.chance(0.5)
       tab.set_storage_full(not has_room)
-      (key, who, move) = keys[rng.below(keys.size)]
+      (key, who, move) = pupil_keys[rng.below(pupil_keys.size)]
       if deed == 4 {
         number = saved.journal.number + 1
         start_school(tab, number)

@@ -1,15 +1,16 @@
 // What becomes of wins that there was no room to save.
-import json
 import random
-import test_tabs { BrowserTab, wait }
-import ../driving { open_game, open_saved, school, start_school, status }
+import test_tabs { BrowserTab }
+import ../testing/driving { open_game, open_saved, start_school, walk_by_hint }
 import ../testing/games { card_of, follow_hint, won_by_hints }
-import ../ui/report_card { route_row, rows }
+import ../testing/reading { card_rows, school, status }
+import ../testing/saves {
+  press_with_no_room, saved_card_in, says_it_could_not_save, store_card, store_game,
+}
 import ./card { Card }
 import ./journal { Journal, Number }
 import ./playthrough { Playthrough }
-import ./route { all_but_won_after, route_after, shuffles }
-import ./unsaved_moves { press_with_no_room, says_it_could_not_save }
+import ./route { all_but_won_after, route_after, route_row, shuffles }
 
 with test_tabs
 
@@ -27,10 +28,8 @@ fn win_school(tab: BrowserTab, number: Number) {
     follow_hint(edit played)
   }
 
-  tab.store(:local, "game", json.encode(all_but_won))
-  tab.press("h")
-  tab.press("h")
-  wait(10s)
+  store_game(tab, all_but_won)
+  walk_by_hint(tab)
   expect status(tab) == "Juno and Otis have their own eyes back."
   tab.click("Stay here")
 }
@@ -42,8 +41,8 @@ test "a tab with an unsaved win shows another's, and saves its own and its later
   if is_asleep {
     won = won_by_hints(:small, 2)
     tab.hide()
-    tab.store(:local, "game", json.encode(won.journal), is_heard: false)
-    tab.store(:local, "report_card", json.encode(card_of([won])), is_heard: false)
+    store_game(tab, won.journal, is_heard: false)
+    store_card(tab, card_of([won]), is_heard: false)
     tab.show()
   } else {
     other = open_game()
@@ -53,13 +52,13 @@ test "a tab with an unsaved win shows another's, and saves its own and its later
 
   second = "Village school no. 2 | 20 | Pass | 20 | 177 | 96% | Play again"
   tab.press("escape")
-  expect rows(tab) == [route_row, second]
+  expect card_rows(tab) == [route_row, second]
 
   win_school(tab, 3)
   start_school(tab, 4)
   expect not says_it_could_not_save(tab)
   tab.reload()
-  expect rows(tab)
+  expect card_rows(tab)
     == [route_row, second, "Village school no. 3 | 18 | Pass | 18 | 183 | 98% | Play again"]
 }
 
@@ -69,9 +68,9 @@ test "an unsaved A beats the Pass that another tab has saved for the same school
   other.press("h")
   other.press("w")
   start_school(tab, 2)
-  expect rows(tab) == [route_row] and rows(other) == [route_row]
+  expect card_rows(tab) == [route_row] and card_rows(other) == [route_row]
   tab.reload()
-  expect rows(tab) == [route_row]
+  expect card_rows(tab) == [route_row]
 }
 
 fn lines_of(card: Card) -> List<Text> {
@@ -79,11 +78,6 @@ fn lines_of(card: Card) -> List<Text> {
     best = "{row.best.grade.title} | {row.best.leaps} | {row.best.steps}"
     "{row.fresh_game().title()} | {row.par} | {best} | {row.mapped}% | Play again"
   })
-}
-
-fn saved_card_in(tab: BrowserTab) -> Card {
-  text = tab.stored(:local, "report_card") else return Card()
-  json.try_decode<Card>(text) else panic("the page's own save can be read")
 }
 
 // The other tab may not have read the latest card, as when two save at the same moment.
@@ -96,7 +90,7 @@ test "whatever another tab saves, and whenever there's no room, a tab keeps ever
     has_room = rng.chance(0.4)
     if rng.chance(0.4) {
       detour = shuffles(rng.below(10))
-      tab.store(:local, "game", json.encode(all_but_won_after(detour)))
+      store_game(tab, all_but_won_after(detour))
       tab.set_storage_full(not has_room)
       tab.press("w")
       tab.press("u")
@@ -106,14 +100,14 @@ test "whatever another tab saves, and whenever there's no room, a tab keeps ever
       var theirs = if rng.chance(0.5) { saved_card_in(tab) } else { Card() }
       theirs.enter(won)
       tab.hide()
-      tab.store(:local, "report_card", json.encode(theirs), is_heard: rng.chance(0.5))
+      store_card(tab, theirs, is_heard: rng.chance(0.5))
       tab.set_storage_full(not has_room)
       tab.show()
       tab.press("d")
       expected.enter(won)
     }
 
-    expect rows(tab) == lines_of(expected)
+    expect card_rows(tab) == lines_of(expected)
     expect says_it_could_not_save(tab) == not has_room
     if has_room { expect saved_card_in(tab) == expected }
     tab.set_storage_full(false)
@@ -124,7 +118,7 @@ test "the notice stays while a win is unsaved, even once the game has been repla
   set_time_limit(120s)
   tab = open_with_unsaved_win()
   tab.hide()
-  tab.store(:local, "game", json.encode(Journal { number: 2 }), is_heard: false)
+  store_game(tab, Journal { number: 2 }, is_heard: false)
   tab.set_storage_full(true)
   tab.show()
   expect says_it_could_not_save(tab)
@@ -139,24 +133,24 @@ test "an open card outlasts a save that's been erased" {
   tab.store(:local, "report_card", none)
   start_school(tab, 2)
   tab.reload()
-  expect rows(tab) == [route_row]
+  expect card_rows(tab) == [route_row]
 }
 
 test "a save that can't be read is replaced at the next win, by the whole of an open card" {
   set_time_limit(120s)
   tab = open_saved(all_but_won_after([]))
   second = card_of([won_by_hints(:small, 2)])
-  tab.store(:local, "report_card", json.encode(second))
+  store_card(tab, second)
   tab.store(:local, "report_card", "nonsense")
   tab.press("w")
   tab.reload()
-  expect rows(tab) == [route_row] + lines_of(second)
+  expect card_rows(tab) == [route_row] + lines_of(second)
 }
 
 test "a win stays on the card even if its last move is lost to another tab's save" {
   set_time_limit(120s)
   tab = open_saved(all_but_won_after([]))
-  tab.store(:local, "game", json.encode(Journal { number: 2 }), is_heard: false)
+  store_game(tab, Journal { number: 2 }, is_heard: false)
   tab.press("w")
   expect school(tab) == "Village school no. 2"
   expect lines_of(saved_card_in(tab)) == [route_row]

@@ -1,18 +1,17 @@
-import test_tabs { BrowserTab, TestColor, css, wait }
-import ../driving {
-  brightness, click_square, climb_to_balcony, is_blue, is_gold, is_orange, leaps, map_color,
-  open_game, open_saved, point_at_square, score, status, walk_to,
-}
+import test_tabs { TestColor, css, wait }
 import ../play/journal { Journal }
 import ../play/playthrough { Playthrough }
+import ../testing/driving {
+  click_square, climb_to_balcony, open_game, open_saved, point_at_square, walk_to,
+}
 import ../testing/games { explore, follow_hint }
+import ../testing/reading {
+  brightness, counter_at, is_blue, is_gold, is_orange, leaps, map_color, score, status,
+}
 
 with test_tabs
 
 const unmapped = TestColor { r: 71, g: 66, b: 110, a: 255 }
-
-// A pupil's counter is wider than a dot.
-fn counter_at(tab: BrowserTab, x: F64, y: F64) -> TestColor { map_color(tab, x - 0.29, y) }
 
 test "the map shows the pupils, and dots where the chosen one can go" {
   tab = open_game()

@@ -1,5 +1,6 @@
 import test_tabs { css, open_blank_tab, wait }
-import ../driving { is_orange, map_color, open_game, score, walk_to, whereabouts }
+import ../testing/driving { open_game, walk_to }
+import ../testing/reading { counter_at, is_orange, map_color, school, score, whereabouts }
 
 with test_tabs
 
@@ -12,10 +13,10 @@ test "a new school starts afresh, with its own equipment" {
   tab.click("City academy")
   tab.type("School number", "42")
   tab.click("Start")
-  expect tab.texts(css("hgroup p")) == ["City academy no. 42"]
+  expect school(tab) == "City academy no. 42"
   expect tab.count(css("header li")) == 5 and score(tab)[0] == "0 steps" and tab.is_disabled("Undo")
   tab.reload()
-  expect tab.texts(css("hgroup p")) == ["City academy no. 42"]
+  expect school(tab) == "City academy no. 42"
 }
 
 test "a school needs a number in range, and Cancel keeps the game" {
@@ -29,7 +30,7 @@ test "a school needs a number in range, and Cancel keeps the game" {
 
   tab.click("Cancel")
   tab.press("s")
-  expect tab.texts(css("hgroup p")) == ["Village school no. 1"] and score(tab)[0] == "2 steps"
+  expect school(tab) == "Village school no. 1" and score(tab)[0] == "2 steps"
 }
 
 test "opening the dialog stops a pupil whose key is held" {
@@ -53,7 +54,7 @@ test "a reload keeps the pupils, the map and what there is to undo" {
   before = (whereabouts(tab), score(tab))
   expect before.0 == ["Gym, facing east", "Science lab, facing east"] and before.1[0] == "10 steps"
   tab.reload()
-  expect (whereabouts(tab), score(tab)) == before and is_orange(map_color(tab, 13.71, 10))
+  expect (whereabouts(tab), score(tab)) == before and is_orange(counter_at(tab, 14, 10))
   tab.press("u")
   expect whereabouts(tab)[1] == "Science lab, facing south"
 }
@@ -63,7 +64,7 @@ test "a saved game that can't be read gives way to the first school" {
   tab.visit("/")
   tab.store(:local, "game", `{"number": -5}`)
   tab.reload()
-  expect tab.texts(css("hgroup p")) == ["Village school no. 1"]
+  expect school(tab) == "Village school no. 1"
 }
 
 test "the game goes on when it can't be saved" {

@@ -1,5 +1,6 @@
 import test_tabs { wait }
-import ../driving { click_square, leaps, open_game, score, status, walk_to, whereabouts }
+import ../testing/driving { click_square, open_game, press_all, walk_to }
+import ../testing/reading { leaps, score, status, whereabouts }
 
 with test_tabs
 
@@ -90,8 +91,8 @@ test "a pupil's card says when they're on the stairs, where a railing and a wind
   click_square(tab, 7, 11)
   walk_to(tab, 18, 12)
   expect whereabouts(tab)[1] == "Gym stairs, facing south" and score(tab)[0] == "26 steps"
-  for key in ["right", "up"] { tab.press(key) }
+  press_all(tab, ["right", "up"])
   expect status(tab) == "Otis can’t get past the railing."
-  for key in ["right", "right", "up"] { tab.press(key) }
+  press_all(tab, ["right", "right", "up"])
   expect status(tab) == "Otis can’t get past the window." and score(tab)[0] == "26 steps"
 }

@@ -1,21 +1,14 @@
-import test_tabs { BrowserTab, TestColor, css, wait }
+import test_tabs { BrowserTab, TestColor, css }
 import ../architect/architect
-import ../driving { climb_to_balcony, is_blue, is_gold, is_orange, open_game, open_saved, walk_to }
 import ../play/journal { Journal }
 import ../rules/pair { Pair }
 import ../rules/search { Search }
 import ../rules/sketches { at }
+import ../testing/driving { climb_to_balcony, open_game, open_saved, walk_to }
 import ../testing/games { moves_along }
+import ../testing/reading { is_blue, is_gold, is_orange, view_color }
 
 with test_tabs
-
-// The color at so many pixels from the middle of a pupil's view.
-pub fn view_color(tab: BrowserTab, who: Who, right: F64, down: F64) -> TestColor {
-  wait(2s)
-  canvas = css(".pane.{who.name} canvas")
-  box = tab.bounding_box(canvas)
-  tab.color_at(canvas, box.width / 2.0 + right, box.height / 2.0 + down)
-}
 
 // This is where a watched pupil's jumper is.
 fn middle_of_view(tab: BrowserTab, who: Who) -> TestColor { view_color(tab, who, 7.0, 10.0) }

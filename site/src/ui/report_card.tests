@@ -1,28 +1,17 @@
-import json
 import test_tabs { BrowserTab, css, role, wait }
-import ../driving { is_orange, leaps, map_color, open_game, open_saved, school, score }
 import ../play/card { Card }
 import ../play/journal { Journal }
-import ../play/route { all_but_won_after, first_walks, route_after, shuffles }
-import ../play/saving { saved_in }
+import ../play/route { all_but_won_after, first_walks, route_after, route_row, shuffles }
+import ../testing/driving { open_game, open_saved, start_school }
 import ../testing/games { card_of, won_by_hints }
+import ../testing/reading { card_rows, counter_at, is_orange, leaps, school, score }
+import ../testing/saves { saved_in, store_card, store_game }
 
 with test_tabs
 
-pub const route_row = "Village school no. 1 | 15 | A | 15 | 171 | 96% | Play again"
-
-// Opens the card, reads it and closes it.
-pub fn rows(tab: BrowserTab) -> List<Text> {
-  tab.press("r")
-  expect tab.is_visible(role(:dialog, "Report card"))
-  cells = tab.texts(css("tbody td"))
-  tab.click("Close")
-  cells.chunks(7).map(row => row.join(" | "))
-}
-
 fn open_with_card(card: Card) -> BrowserTab {
   tab = open_game()
-  tab.store(:local, "report_card", json.encode(card))
+  store_card(tab, card)
   tab
 }
 
@@ -36,20 +25,19 @@ test "an empty card says how to get onto it" {
 test "a win is recorded at its step, and outlasts Undo leap, a reload and another school" {
   set_time_limit(120s)
   tab = open_saved(all_but_won_after([]))
-  expect rows(tab).is_empty()
+  expect card_rows(tab).is_empty()
   tab.press("w")
   expect leaps(tab) == "15 leaps, par 15" and score(tab) == ["171 steps", "96% mapped"]
   tab.press("l")
   wait(5s)
   expect leaps(tab) == "14 leaps, par 15" and score(tab)[0] == "163 steps"
-  expect is_orange(map_color(tab, 1.71, 3)) and tab.count(css("header li:not(.found)")) == 1
-  expect tab.count(role(:dialog)) == 0 and rows(tab) == [route_row]
+  expect is_orange(counter_at(tab, 2, 3)) and tab.count(css("header li:not(.found)")) == 1
+  expect tab.count(role(:dialog)) == 0 and card_rows(tab) == [route_row]
 
   tab.reload()
-  expect rows(tab) == [route_row] and rows(open_game()) == [route_row]
-  tab.press("n")
-  tab.click("Start")
-  expect rows(tab) == [route_row]
+  expect card_rows(tab) == [route_row] and card_rows(open_game()) == [route_row]
+  start_school(tab, 2)
+  expect card_rows(tab) == [route_row]
 }
 
 test "the card lists its schools in order, and Play again asks before it ends a game" {
@@ -57,7 +45,7 @@ test "the card lists its schools in order, and Play again asks before it ends a 
   tab = open_with_card(card_of([
     won_by_hints(:large, 3), won_by_hints(:small, 106), won_by_hints(:small, 2),
   ]))
-  expect rows(tab).map(row => row.split_text(" | ").list()[..4].join(" ")) == [
+  expect card_rows(tab).map(row => row.split_text(" | ").list()[..4].join(" ")) == [
     "Village school no. 2 20 Pass 20",
     "Village school no. 106 13 Pass 13",
     "City academy no. 3 22 Pass 22",
@@ -84,7 +72,7 @@ test "Play again doesn't ask if the game has no steps in it, or is won" {
   set_time_limit(120s)
   tab = open_with_card(card_of([won_by_hints(:small, 106)]))
   journal = each(Journal { entries: [:move(:juno, :turn_left), :hint] }, route_after([]).journal)
-  tab.store(:local, "game", json.encode(journal))
+  store_game(tab, journal)
   tab.press("r")
   tab.click("Play again: Village school no. 106")
   wait(5s)
@@ -95,24 +83,25 @@ test "Play again doesn't ask if the game has no steps in it, or is won" {
 test "a game that an earlier version saved goes on the card if it stands won" {
   set_time_limit(120s)
   tab = open_saved(first_walks(2).journal)
-  expect (leaps(tab), score(tab)[0]) == ("2 leaps, par 15", "29 steps") and rows(tab).is_empty()
+  expect (leaps(tab), score(tab)[0]) == ("2 leaps, par 15", "29 steps")
+    and card_rows(tab).is_empty()
 
-  tab.store(:local, "game", json.encode(route_after([]).journal), is_heard: false)
+  store_game(tab, route_after([]).journal, is_heard: false)
   tab.reload()
-  expect leaps(tab) == "15 leaps, par 15" and tab.is_disabled("Hint") and rows(tab) == [route_row]
+  expect leaps(tab) == "15 leaps, par 15"
+    and tab.is_disabled("Hint")
+    and card_rows(tab) == [route_row]
 }
 
 test "every tab shows the same card, whichever of them wins" {
   set_time_limit(120s)
   (first, second) = (open_saved(all_but_won_after(shuffles(8))), open_game())
   first.press("w")
-  expect rows(second) == ["Village school no. 1 | 15 | C | 23 | 187 | 96% | Play again"]
-  for tab in [first, second] {
-    tab.store(:local, "game", json.encode(all_but_won_after([])))
-  }
+  expect card_rows(second) == ["Village school no. 1 | 15 | C | 23 | 187 | 96% | Play again"]
+  for tab in [first, second] { store_game(tab, all_but_won_after([])) }
 
   second.press("w")
-  expect rows(first) == [route_row] and rows(second) == [route_row]
+  expect card_rows(first) == [route_row] and card_rows(second) == [route_row]
 }
 
 test "a tab that hasn't heard of another's win keeps it, and shows it on waking" {
@@ -120,14 +109,14 @@ test "a tab that hasn't heard of another's win keeps it, and shows it on waking"
   tab = open_saved(all_but_won_after([]))
   tab.hide()
   card = card_of([won_by_hints(:small, 2)])
-  tab.store(:local, "report_card", json.encode(card), is_heard: false)
+  store_card(tab, card, is_heard: false)
   tab.show()
-  expect rows(tab).size == 1
+  expect card_rows(tab).size == 1
 
   more = card_of([won_by_hints(:small, 2), won_by_hints(:small, 3)])
-  tab.store(:local, "report_card", json.encode(more), is_heard: false)
+  store_card(tab, more, is_heard: false)
   tab.press("w")
-  expect rows(tab).size == 3 and rows(tab)[0] == route_row
+  expect card_rows(tab).size == 3 and card_rows(tab)[0] == route_row
 }
 
 test "a win that couldn't be saved stays on the card, and is saved once there's room" {
@@ -138,16 +127,10 @@ test "a win that couldn't be saved stays on the card, and is saved once there's 
   tab.press("l")
   tab.hide()
   tab.show()
-  expect rows(tab) == [route_row]
+  expect card_rows(tab) == [route_row]
 
   tab.set_storage_full(false)
-  if each(true, false) {
-    tab.press("d")
-  } else {
-    tab.press("n")
-    tab.click("Start")
-  }
-
+  if each(true, false) { tab.press("d") } else { start_school(tab, 2) }
   tab.reload()
-  expect rows(tab) == [route_row]
+  expect card_rows(tab) == [route_row]
 }

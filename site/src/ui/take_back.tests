@@ -1,31 +1,25 @@
 // Take back in the page. The tests that begin with a number are the ticket's cases.
-import json
 import test_tabs { BrowserTab, css, role, wait }
-import ../driving {
-  click_square, hold, is_blue, is_orange, leaps, map_color, open_game, open_saved, score, status,
-  walk_to, whereabouts,
-}
 import ../play/route { all_but_won_after, first_walks, near_miss }
-import ../play/saving { saved_in }
 import ../rules/grid { Direction }
+import ../testing/driving { click_square, hold, open_game, open_saved, press_all, walk_to }
+import ../testing/reading {
+  counter_at, is_blue, is_orange, leaps, score, status, walker, whereabouts,
+}
+import ../testing/saves { saved_in, store_game }
 
 with test_tabs
 
 const buttons = ["Juno: take back", "Otis: take back"]
 
-fn press_all(tab: BrowserTab, keys: [Str]) {
-  for key in keys { tab.press(key) }
-}
-
 fn enabled(tab: BrowserTab) -> List<Bool> { buttons.map(button => not tab.is_disabled(button)) }
-fn walker(tab: BrowserTab) -> Text { tab.texts(css(".pad.walking strong"))[0] }
 fn counts(tab: BrowserTab) -> Text { "{leaps(tab).cut(',').0}, {score(tab)[0]}" }
 
 // The map and the pupils' cards have them on these squares, facing these ways.
 fn expect_pupils(tab: BrowserTab, juno: (Int, Int, Direction), otis: (Int, Int, Direction)) {
   wait(1s)
-  expect is_orange(map_color(tab, F64(juno.0) - 0.29, F64(juno.1)))
-  expect is_blue(map_color(tab, F64(otis.0) - 0.29, F64(otis.1)))
+  expect is_orange(counter_at(tab, F64(juno.0), F64(juno.1)))
+  expect is_blue(counter_at(tab, F64(otis.0), F64(otis.1)))
   expect whereabouts(tab)[0].ends_with("facing {juno.2.name}")
   expect whereabouts(tab)[1].ends_with("facing {otis.2.name}")
 }
@@ -129,7 +123,7 @@ test "7. the star goes but the hint still counts, and nothing is taken back afte
   tab.press("q")
   expect not status(tab).starts_with("Hint:") and counts(tab) == "0 leaps, 0 steps"
 
-  tab.store(:local, "game", json.encode(all_but_won_after(saved_in(tab).entries)))
+  store_game(tab, all_but_won_after(saved_in(tab).entries))
   tab.press("w")
   won = saved_in(tab)
   press_all(tab, ["q", "backspace"])
@@ -191,7 +185,7 @@ test "a refusal says when the friend's steps needed watching, or would have won"
   expect status(tab).starts_with(
     "Otis can’t take that step back: Juno has since stepped out of sight of that square."
   )
-  tab.store(:local, "game", json.encode(near_miss(then: [:move(:otis, :turn_left)])))
+  store_game(tab, near_miss(then: [:move(:otis, :turn_left)]))
   tab.press("q")
   expect status(tab).starts_with(
     "Juno can’t take that step back: they’d have swapped back before Otis’s last move."

@@ -1,15 +1,15 @@
 // The pupils' buttons on a touch screen.
 import random
 import test_tabs { BrowserTab, css, wait }
-import ../driving { leaps, score, status, whereabouts }
-import ../phones { open_on_phone }
 import ../play/attention { Attention }
 import ../play/journal { Journal }
 import ../play/playthrough { Playthrough }
-import ../play/saving { saved_in }
 import ../rules/game { Move }
 import ../rules/pair { Pair, Who }
 import ../rules/sketches { at }
+import ../testing/driving { open_on_phone }
+import ../testing/reading { leaps, score, status, whereabouts }
+import ../testing/saves { saved_in }
 
 with test_tabs
 

@@ -1,8 +1,6 @@
 import test_tabs { css, role, wait }
-import ../driving {
-  click_square, climb_to_balcony, hold, is_blue, is_orange, leaps, map_color, open_game, score,
-  status, walk_to, whereabouts,
-}
+import ../testing/driving { click_square, climb_to_balcony, hold, open_game, press_all, walk_to }
+import ../testing/reading { counter_at, is_blue, is_orange, leaps, score, status, whereabouts }
 
 with test_tabs
 
@@ -34,14 +32,14 @@ test "Undo puts back a turn and a step, and then has nothing to do" {
   wait(2s)
   expect score(tab)[0] == "0 steps"
     and tab.is_disabled("Undo")
-    and is_orange(map_color(tab, 6.71, 13))
+    and is_orange(counter_at(tab, 7, 13))
 }
 
 test "leaps are counted, and Undo leap takes one back, after a reload too" {
   set_time_limit(120s)
   tab = open_game()
   expect leaps(tab) == "0 leaps, par 15"
-  for key in ["w", "w", "left", "s"] { tab.press(key) }
+  press_all(tab, ["w", "w", "left", "s"])
   expect (leaps(tab), score(tab)[0]) == ("1 leap, par 15", "2 steps")
   for (key, count) in [
     ("up", "2 leaps, par 15"), ("w", "3 leaps, par 15"), ("u", "2 leaps, par 15"),
@@ -56,7 +54,7 @@ test "leaps are counted, and Undo leap takes one back, after a reload too" {
   wait(2s)
   expect (leaps(tab), score(tab)[0]) == ("1 leap, par 15", "2 steps")
   expect whereabouts(tab) == ["Science lab, facing north", "Science lab, facing east"]
-  expect is_orange(map_color(tab, 6.71, 13)) and is_blue(map_color(tab, 6.71, 11))
+  expect is_orange(counter_at(tab, 7, 13)) and is_blue(counter_at(tab, 7, 11))
 
   tab.click("Undo leap")
   expect (leaps(tab), score(tab)[0]) == ("0 leaps, par 15", "0 steps")
@@ -157,11 +155,11 @@ test "a walk stops when the watcher moves and loses sight of its way" {
   click_square(tab, 14, 10)
 
   // From (11, 9), the edge of the doorway hides the last square of Juno's walk.
-  for key in ["down", "down", "left", "up", "up", "up", "up"] { tab.press(key) }
+  press_all(tab, ["down", "down", "left", "up", "up", "up", "up"])
   wait(5s)
   expect whereabouts(tab)[0].starts_with("Gym")
     and status(tab).starts_with("Otis can’t see that square")
-  expect is_orange(map_color(tab, 12.71, 10))
+  expect is_orange(counter_at(tab, 13, 10))
 }
 
 test "holding H gives one hint, and doesn't go on to play the game" {
@@ -175,7 +173,7 @@ test "of all the commands, only Undo goes on while its key is held" {
   set_time_limit(120s)
   order = Order.all[each(0..Order.all.size)]
   tab = open_game()
-  for key in ["w", "down", "s"] { tab.press(key) }
+  press_all(tab, ["w", "down", "s"])
   tab.key_down(order.keys)
   before = (tab.stored(:local, "game"), tab.stored(:local, "muted"), tab.count(role(:dialog)))
   tab.key_repeat(order.keys)

@@ -1,14 +1,12 @@
-import json
 import test_tabs { BrowserTab, css, role, wait }
-import ../driving {
-  click_square, is_gold, leaps, map_color, open_saved, score, status, walk_to, whereabouts,
-}
 import ../play/journal { Entry, Journal }
 import ../play/playthrough { Playthrough }
 import ../play/route { all_but_last_walk, all_but_won_after, route_after, shuffles }
-import ../play/saving { saved_in }
 import ../rules/sketches { at }
+import ../testing/driving { click_square, open_saved, walk_by_hint, walk_to }
 import ../testing/games { won_by_hints }
+import ../testing/reading { is_gold, leaps, map_color, school, score, status, whereabouts }
+import ../testing/saves { saved_in, store_game }
 
 with test_tabs
 
@@ -17,12 +15,6 @@ fn open_and_win() -> BrowserTab {
   tab.press("w")
   expect status(tab) == "Juno and Otis have their own eyes back."
   tab
-}
-
-fn walk_by_hint(tab: BrowserTab) {
-  tab.press("h")
-  tab.press("h")
-  wait(10s)
 }
 
 test "with everything found, standing side by side swaps the views back" {
@@ -36,7 +28,7 @@ test "with everything found, standing side by side swaps the views back" {
     and score(tab)[1] == "96% mapped"
 
   tab.click("On to Town school no. 1")
-  expect tab.texts(css("hgroup p")) == ["Town school no. 1"] and score(tab)[0] == "0 steps"
+  expect school(tab) == "Town school no. 1" and score(tab)[0] == "0 steps"
   expect tab.texts(css("figcaption"))[0] == "Juno sees through Otis’s eyes"
 }
 
@@ -123,7 +115,7 @@ test "the closing dialog grades the game, in which an undone leap is free and an
 test "the closing dialog shows a worse win beside the school's best" {
   set_time_limit(120s)
   tab = open_saved(route_after([]).journal)
-  tab.store(:local, "game", json.encode(all_but_won_after(shuffles(8))))
+  store_game(tab, all_but_won_after(shuffles(8)))
   tab.press("w")
   wait(3s)
   expect tab.texts(css("dd"))[..3] == ["C", "23", "15"]
@@ -136,7 +128,7 @@ test "Play again starts the school afresh" {
   tab.press("w")
   wait(3s)
   tab.click("Play again")
-  expect tab.count(role(:dialog)) == 0 and tab.texts(css("hgroup p")) == ["Village school no. 1"]
+  expect tab.count(role(:dialog)) == 0 and school(tab) == "Village school no. 1"
   expect leaps(tab) == "0 leaps, par 15" and score(tab) == ["0 steps", "29% mapped"]
   expect tab.is_disabled("Undo") and saved_in(tab) == Journal {}
 }

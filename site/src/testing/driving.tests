@@ -1,5 +1,6 @@
-// Helpers for page tests. Most play the first school, whose south wing is like this. The lab's top
-// left square is (6, 9), Otis starts at (7, 11) facing south, and Juno at (7, 13) facing north.
+// How tests open the page and play it. Most play the first school, whose south wing is like this.
+// The lab's top left square is (6, 9). Otis starts at (7, 11) facing south, and Juno at (7, 13)
+// facing north.
 //
 //      6 7 8 9 . . 12  13 . . . . 18
 //     +--w-w---------+-D-w-w------+      w window, D swing door
@@ -9,9 +10,12 @@
 //  12 |# . . . # # . |           2|      1 to 4 stairs and balcony
 //  13 |. J . . . . . | *         3|      * equipment
 //  14 |# . # . . . . | 4 4 4 4 4 4|
-import json
-import test_tabs { BrowserTab, TestColor, css, open_tab, wait }
-import ./play/journal { Journal }
+import test_tabs { BrowserTab, css, open_blank_tab, open_tab, wait }
+import ../play/journal { Journal }
+import ../rules/game { Move }
+import ../rules/pair { Who }
+import ./reading { place_on_map }
+import ./saves { store_game }
 
 // Few frames, and no easing, keep a long walk quick to test.
 pub fn open_game() -> BrowserTab {
@@ -23,16 +27,28 @@ pub fn open_game() -> BrowserTab {
 
 pub fn open_saved(journal: Journal) -> BrowserTab {
   tab = open_game()
-  tab.store(:local, "game", json.encode(journal))
+  store_game(tab, journal)
   tab.reload()
   tab
 }
 
-pub fn status(tab: BrowserTab) -> Text { tab.texts(css(".status-bar [role=status]"))[0] }
-pub fn score(tab: BrowserTab) -> List<Text> { tab.texts(css(".score span")) }
-pub fn leaps(tab: BrowserTab) -> Text { tab.texts(css(".score strong"))[0] }
-pub fn whereabouts(tab: BrowserTab) -> List<Text> { tab.texts(css(".whereabouts")) }
-pub fn school(tab: BrowserTab) -> Text { tab.texts(css("hgroup p"))[0] }
+pub fn open_on_phone(journal: Journal, width: Int, height: Int) -> BrowserTab {
+  tab = open_blank_tab()
+  tab.add_touch_screen()
+  tab.resize(width, height)
+  store_game(tab, journal)
+  tab.visit("/")
+  tab.set_frame_rate(4)
+  tab.set_reduced_motion(true)
+  tab
+}
+
+// This is kept apart from the page's own table of keys, which it checks.
+pub const pupil_keys: List<(Text, Who, Move)> = [
+  ("w", :juno, :forward), ("a", :juno, :turn_left), ("s", :juno, :back), ("d", :juno, :turn_right),
+  ("up", :otis, :forward), ("left", :otis, :turn_left), ("down", :otis, :back),
+  ("right", :otis, :turn_right),
+]
 
 // Starts another school of the same size.
 pub fn start_school(tab: BrowserTab, number: Int) {
@@ -41,24 +57,15 @@ pub fn start_school(tab: BrowserTab, number: Int) {
   tab.click("Start")
 }
 
+pub fn press_all(tab: BrowserTab, keys: [Str]) {
+  for key in keys { tab.press(key) }
+}
+
 // Holds a key down until the keyboard has repeated it so many times.
 pub fn hold(tab: BrowserTab, key: Str, repeats: Int) {
   tab.key_down(key)
   for _ in 0..repeats { tab.key_repeat(key) }
   tab.key_up(key)
-}
-
-// The map fits 18 by 14 squares in the middle of its canvas, with a margin of 8 pixels.
-pub fn place_on_map(tab: BrowserTab, x: F64, y: F64) -> (F64, F64) {
-  box = tab.bounding_box(css(".map canvas"))
-  size = min((box.width - 16.0) / 18.0, (box.height - 16.0) / 14.0)
-  (box.width / 2.0 + (x - 9.5) * size, box.height / 2.0 + (y - 7.5) * size)
-}
-
-// Whole numbers are the middles of squares.
-pub fn map_color(tab: BrowserTab, x: F64, y: F64) -> TestColor {
-  (across, down) = place_on_map(tab, x, y)
-  tab.color_at(css(".map canvas"), across, down)
 }
 
 pub fn point_at_square(tab: BrowserTab, x: Int, y: Int) {
@@ -86,7 +93,9 @@ pub fn climb_to_balcony(tab: BrowserTab) {
   click_square(tab, 14, 10)
 }
 
-pub fn is_orange(color: TestColor) -> Bool { color.r > 190 and color.g < 150 and color.b < 90 }
-pub fn is_blue(color: TestColor) -> Bool { color.r < 70 and color.g > 140 and color.b > 180 }
-pub fn is_gold(color: TestColor) -> Bool { color.r > 230 and color.g > 190 and color.b < 130 }
-pub fn brightness(color: TestColor) -> Int { color.r + color.g + color.b }
+// Asks for a hint, asks again to be walked there, and waits for the walk to end.
+pub fn walk_by_hint(tab: BrowserTab) {
+  tab.press("h")
+  tab.press("h")
+  wait(10s)
+}
