@@ -24,7 +24,7 @@ pub fn saved_card_in(tab: BrowserTab) -> Card {
   json.try_decode<Card>(text) else panic("the page's own save can be read")
 }
 
-// Every move that can be undone has its attention saved, and undo.tests checks which.
+// Every move that can be undone has its attention saved, and undo_views.tests checks which.
 pub fn expect_saved(tab: BrowserTab, expected: Journal, game: Game) {
   saved = saved_in(tab)
   expect saved.is_in_school_of(expected) and saved.entries == expected.entries

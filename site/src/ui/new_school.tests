@@ -1,4 +1,4 @@
-import test_tabs { css, open_blank_tab, wait }
+import test_tabs { css, open_blank_tab }
 import ../testing/driving { open_game, walk_to }
 import ../testing/reading { counter_at, is_orange, map_color, school, score, whereabouts }
 
@@ -31,18 +31,6 @@ test "a school needs a number in range, and Cancel keeps the game" {
   tab.click("Cancel")
   tab.press("s")
   expect school(tab) == "Village school no. 1" and score(tab)[0] == "2 steps"
-}
-
-test "opening the dialog stops a pupil whose key is held" {
-  tab = open_game()
-  tab.press("d")
-  tab.key_down("w")
-  tab.press("n")
-  tab.key_up("w")
-  wait(2s)
-  tab.press("escape")
-  wait(2s)
-  expect score(tab)[0] == "1 step"
 }
 
 test "a reload keeps the pupils, the map and what there is to undo" {

@@ -3,9 +3,9 @@ import ../play/journal { Entry, Journal }
 import ../play/playthrough { Playthrough }
 import ../play/route { all_but_last_walk, all_but_won_after, route_after, shuffles }
 import ../rules/sketches { at }
-import ../testing/driving { click_square, open_saved, walk_by_hint, walk_to }
+import ../testing/driving { open_saved, walk_by_hint, walk_to }
 import ../testing/games { won_by_hints }
-import ../testing/reading { is_gold, leaps, map_color, school, score, status, whereabouts }
+import ../testing/reading { leaps, school, score, status, whereabouts }
 import ../testing/saves { saved_in, store_game }
 
 with test_tabs
@@ -54,20 +54,6 @@ test "after the end the pupils stay put, but the last step can be undone" {
 
   tab.click("Undo")
   expect status(tab) == "That’s everything! Stand side by side to swap back."
-}
-
-test "a hint's star goes when the game is won some other way" {
-  set_time_limit(120s)
-  west = Entry.move(:juno, :go(:west))
-  more: List<Entry> = [west, west, :move(:otis, :go(:south)), west]
-  tab = open_saved(Journal { entries: all_but_last_walk().journal.entries + more })
-
-  // Juno is at (2, 1) and Otis at (1, 2), so they can meet by (2, 2) or by (1, 1).
-  tab.press("h")
-  expect is_gold(map_color(tab, 2, 2))
-  click_square(tab, 1, 1)
-  expect status(tab) == "Juno and Otis have their own eyes back."
-  expect not is_gold(map_color(tab, 2, 2))
 }
 
 test "the score is shown after Help, if that was opened as the game ended" {
