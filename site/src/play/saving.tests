@@ -1,10 +1,14 @@
+// What one tab saves while all goes well, and what it has after a reload.
 import random
 import test_tabs
-import ../testing/driving { open_saved, pupil_keys }
+import ../testing/driving { open_game, open_saved, pupil_keys, walk_to }
 import ../testing/games { follow_hint, won_by_hints }
-import ../testing/reading { expect_to_show, score, status }
-import ../testing/saves { expect_saved }
+import ../testing/reading {
+  card_rows, counter_at, expect_to_show, is_orange, leaps, score, status, whereabouts,
+}
+import ../testing/saves { expect_saved, store_game }
 import ./playthrough { Playthrough }
+import ./route { first_walks, route_after, route_row }
 
 with test_tabs
 
@@ -52,4 +56,32 @@ test "the page saves every move and Undo of both players, and a reload changes n
   }
 
   expect_to_show(tab, game)
+}
+
+test "a reload keeps the pupils, the map and what there is to undo" {
+  tab = open_game()
+  walk_to(tab, 14, 10)
+  tab.press("left")
+  tab.press("s")
+  tab.press("u")
+  before = (whereabouts(tab), score(tab))
+  expect before.0 == ["Gym, facing east", "Science lab, facing east"] and before.1[0] == "10 steps"
+  tab.reload()
+  expect (whereabouts(tab), score(tab)) == before and is_orange(counter_at(tab, 14, 10))
+  tab.press("u")
+  expect whereabouts(tab)[1] == "Science lab, facing south"
+}
+
+// A journal is saved just as it was before there was a card.
+test "a game that an earlier version saved goes on the card if it stands won" {
+  set_time_limit(120s)
+  tab = open_saved(first_walks(2).journal)
+  expect (leaps(tab), score(tab)[0]) == ("2 leaps, par 15", "29 steps")
+    and card_rows(tab).is_empty()
+
+  store_game(tab, route_after([]).journal, is_heard: false)
+  tab.reload()
+  expect leaps(tab) == "15 leaps, par 15"
+    and tab.is_disabled("Hint")
+    and card_rows(tab) == [route_row]
 }

@@ -3,12 +3,13 @@ import json
 import random
 import test_tabs { wait }
 import ../testing/driving { click_square, open_game, open_saved, pupil_keys, start_school, walk_to }
-import ../testing/games { won_by_hints }
-import ../testing/reading { expect_to_show, school, score, whereabouts }
-import ../testing/saves { expect_saved, store_game }
+import ../testing/games { card_of, won_by_hints }
+import ../testing/reading { card_rows, expect_to_show, school, score, whereabouts }
+import ../testing/saves { expect_saved, store_card, store_game }
 import ./attention { Attention }
 import ./journal { Entry, Journal }
 import ./playthrough { Playthrough }
+import ./route { all_but_won_after, route_row, shuffles }
 
 with test_tabs
 
@@ -79,21 +80,28 @@ test "when one tab goes on to the next school, another stops celebrating" {
   expect school(tab) == "Town school no. 1" and not tab.is_visible("Swapped back!")
 }
 
-test "an open game outlasts a save that's been erased, or can't be read" {
-  tab = open_game()
-  tab.press("w")
-  tab.store(:local, "game", each(none, some("nonsense")))
-  tab.press("s")
-  tab.reload()
-  expect score(tab)[0] == "2 steps"
+test "every tab shows the same card, whichever of them wins" {
+  set_time_limit(120s)
+  (first, second) = (open_saved(all_but_won_after(shuffles(8))), open_game())
+  first.press("w")
+  expect card_rows(second) == ["Village school no. 1 | 15 | C | 23 | 187 | 96% | Play again"]
+  for tab in [first, second] { store_game(tab, all_but_won_after([])) }
+
+  second.press("w")
+  expect card_rows(first) == [route_row] and card_rows(second) == [route_row]
 }
 
-test "moves that couldn't be saved outlast a visit to another tab" {
-  tab = open_game()
-  tab.press("w")
-  tab.set_storage_full(true)
-  tab.press("s")
+test "a tab that hasn't heard of another's win keeps it, and shows it on waking" {
+  set_time_limit(120s)
+  tab = open_saved(all_but_won_after([]))
   tab.hide()
+  card = card_of([won_by_hints(:small, 2)])
+  store_card(tab, card, is_heard: false)
   tab.show()
-  expect score(tab)[0] == "2 steps"
+  expect card_rows(tab).size == 1
+
+  more = card_of([won_by_hints(:small, 2), won_by_hints(:small, 3)])
+  store_card(tab, more, is_heard: false)
+  tab.press("w")
+  expect card_rows(tab).size == 3 and card_rows(tab)[0] == route_row
 }

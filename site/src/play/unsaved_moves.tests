@@ -1,4 +1,5 @@
-// What becomes of moves that there was no room to save.
+// What becomes of moves that couldn't be saved, for want of room or because another tab saved
+// first.
 import random
 import test_tabs { BrowserTab }
 import ../rules/sketches { at }
@@ -161,4 +162,22 @@ test "however tabs play, sleep and run out of room, each shows the saved game or
       if replace(edit models[i].has_lost_moves, false) { either.click("OK") }
     }
   }
+}
+
+test "the game goes on when it can't be saved" {
+  tab = open_game()
+  tab.set_storage_full(true)
+  tab.press("w")
+  tab.press("s")
+  expect score(tab)[0] == "2 steps"
+}
+
+test "moves that couldn't be saved outlast a visit to another tab" {
+  tab = open_game()
+  tab.press("w")
+  tab.set_storage_full(true)
+  tab.press("s")
+  tab.hide()
+  tab.show()
+  expect score(tab)[0] == "2 steps"
 }

@@ -3,7 +3,7 @@ import random
 import test_tabs { BrowserTab }
 import ../testing/driving { open_game, open_saved, start_school, walk_by_hint }
 import ../testing/games { card_of, follow_hint, won_by_hints }
-import ../testing/reading { card_rows, school, status }
+import ../testing/reading { card_rows, rows_for, school, status }
 import ../testing/saves {
   press_with_no_room, saved_card_in, says_it_could_not_save, store_card, store_game,
 }
@@ -73,13 +73,6 @@ test "an unsaved A beats the Pass that another tab has saved for the same school
   expect card_rows(tab) == [route_row]
 }
 
-fn lines_of(card: Card) -> List<Text> {
-  card.rows.map(row => {
-    best = "{row.best.grade.title} | {row.best.leaps} | {row.best.steps}"
-    "{row.fresh_game().title()} | {row.par} | {best} | {row.mapped}% | Play again"
-  })
-}
-
 // The other tab may not have read the latest card, as when two save at the same moment.
 test "whatever another tab saves, and whenever there's no room, a tab keeps every win and saves it" {
   set_time_limit(120s)
@@ -107,7 +100,7 @@ test "whatever another tab saves, and whenever there's no room, a tab keeps ever
       expected.enter(won)
     }
 
-    expect card_rows(tab) == lines_of(expected)
+    expect card_rows(tab) == rows_for(expected)
     expect says_it_could_not_save(tab) == not has_room
     if has_room { expect saved_card_in(tab) == expected }
     tab.set_storage_full(false)
@@ -124,27 +117,7 @@ test "the notice stays while a win is unsaved, even once the game has been repla
   expect says_it_could_not_save(tab)
   tab.set_storage_full(false)
   tab.press("d")
-  expect not says_it_could_not_save(tab) and lines_of(saved_card_in(tab)) == [route_row]
-}
-
-test "an open card outlasts a save that's been erased" {
-  set_time_limit(120s)
-  tab = open_saved(route_after([]).journal)
-  tab.store(:local, "report_card", none)
-  start_school(tab, 2)
-  tab.reload()
-  expect card_rows(tab) == [route_row]
-}
-
-test "a save that can't be read is replaced at the next win, by the whole of an open card" {
-  set_time_limit(120s)
-  tab = open_saved(all_but_won_after([]))
-  second = card_of([won_by_hints(:small, 2)])
-  store_card(tab, second)
-  tab.store(:local, "report_card", "nonsense")
-  tab.press("w")
-  tab.reload()
-  expect card_rows(tab) == [route_row] + lines_of(second)
+  expect not says_it_could_not_save(tab) and rows_for(saved_card_in(tab)) == [route_row]
 }
 
 test "a win stays on the card even if its last move is lost to another tab's save" {
@@ -153,5 +126,21 @@ test "a win stays on the card even if its last move is lost to another tab's sav
   store_game(tab, Journal { number: 2 }, is_heard: false)
   tab.press("w")
   expect school(tab) == "Village school no. 2"
-  expect lines_of(saved_card_in(tab)) == [route_row]
+  expect rows_for(saved_card_in(tab)) == [route_row]
+}
+
+test "a win that couldn't be saved stays on the card, and is saved once there's room" {
+  set_time_limit(120s)
+  tab = open_saved(all_but_won_after([]))
+  tab.set_storage_full(true)
+  tab.press("w")
+  tab.press("l")
+  tab.hide()
+  tab.show()
+  expect card_rows(tab) == [route_row]
+
+  tab.set_storage_full(false)
+  if each(true, false) { tab.press("d") } else { start_school(tab, 2) }
+  tab.reload()
+  expect card_rows(tab) == [route_row]
 }

@@ -1,5 +1,6 @@
 // How tests read what the page shows.
 import test_tabs { BrowserTab, TestColor, css, role, wait }
+import ../play/card { Card }
 import ../play/words
 import ../rules/game { Game }
 import ../rules/pair { Who }
@@ -29,6 +30,14 @@ pub fn card_rows(tab: BrowserTab) -> List<Text> {
   cells = tab.texts(css("tbody td"))
   tab.click("Close")
   cells.chunks(7).map(row => row.join(" | "))
+}
+
+// What `card_rows` should be for this card.
+pub fn rows_for(card: Card) -> List<Text> {
+  card.rows.map(row => {
+    best = "{row.best.grade.title} | {row.best.leaps} | {row.best.steps}"
+    "{row.fresh_game().title()} | {row.par} | {best} | {row.mapped}% | Play again"
+  })
 }
 
 // The map fits 18 by 14 squares in the middle of its canvas, with a margin of 8 pixels.

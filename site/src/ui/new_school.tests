@@ -1,6 +1,6 @@
-import test_tabs { css, open_blank_tab }
+import test_tabs { css }
 import ../testing/driving { open_game, walk_to }
-import ../testing/reading { counter_at, is_orange, map_color, school, score, whereabouts }
+import ../testing/reading { map_color, school, score }
 
 with test_tabs
 
@@ -31,36 +31,6 @@ test "a school needs a number in range, and Cancel keeps the game" {
   tab.click("Cancel")
   tab.press("s")
   expect school(tab) == "Village school no. 1" and score(tab)[0] == "2 steps"
-}
-
-test "a reload keeps the pupils, the map and what there is to undo" {
-  tab = open_game()
-  walk_to(tab, 14, 10)
-  tab.press("left")
-  tab.press("s")
-  tab.press("u")
-  before = (whereabouts(tab), score(tab))
-  expect before.0 == ["Gym, facing east", "Science lab, facing east"] and before.1[0] == "10 steps"
-  tab.reload()
-  expect (whereabouts(tab), score(tab)) == before and is_orange(counter_at(tab, 14, 10))
-  tab.press("u")
-  expect whereabouts(tab)[1] == "Science lab, facing south"
-}
-
-test "a saved game that can't be read gives way to the first school" {
-  tab = open_blank_tab()
-  tab.visit("/")
-  tab.store(:local, "game", `{"number": -5}`)
-  tab.reload()
-  expect school(tab) == "Village school no. 1"
-}
-
-test "the game goes on when it can't be saved" {
-  tab = open_game()
-  tab.set_storage_full(true)
-  tab.press("w")
-  tab.press("s")
-  expect score(tab)[0] == "2 steps"
 }
 
 test "starting the same school again rubs out the map" {

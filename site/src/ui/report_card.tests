@@ -1,7 +1,7 @@
 import test_tabs { BrowserTab, css, role, wait }
 import ../play/card { Card }
 import ../play/journal { Journal }
-import ../play/route { all_but_won_after, first_walks, route_after, route_row, shuffles }
+import ../play/route { all_but_won_after, route_after, route_row }
 import ../testing/driving { open_game, open_saved, start_school }
 import ../testing/games { card_of, won_by_hints }
 import ../testing/reading { card_rows, counter_at, is_orange, leaps, school, score }
@@ -77,60 +77,4 @@ test "Play again doesn't ask if the game has no steps in it, or is won" {
   tab.click("Play again: Village school no. 106")
   wait(5s)
   expect saved_in(tab) == Journal { number: 106 } and tab.count(role(:dialog)) == 0
-}
-
-// A journal is saved just as it was before there was a card.
-test "a game that an earlier version saved goes on the card if it stands won" {
-  set_time_limit(120s)
-  tab = open_saved(first_walks(2).journal)
-  expect (leaps(tab), score(tab)[0]) == ("2 leaps, par 15", "29 steps")
-    and card_rows(tab).is_empty()
-
-  store_game(tab, route_after([]).journal, is_heard: false)
-  tab.reload()
-  expect leaps(tab) == "15 leaps, par 15"
-    and tab.is_disabled("Hint")
-    and card_rows(tab) == [route_row]
-}
-
-test "every tab shows the same card, whichever of them wins" {
-  set_time_limit(120s)
-  (first, second) = (open_saved(all_but_won_after(shuffles(8))), open_game())
-  first.press("w")
-  expect card_rows(second) == ["Village school no. 1 | 15 | C | 23 | 187 | 96% | Play again"]
-  for tab in [first, second] { store_game(tab, all_but_won_after([])) }
-
-  second.press("w")
-  expect card_rows(first) == [route_row] and card_rows(second) == [route_row]
-}
-
-test "a tab that hasn't heard of another's win keeps it, and shows it on waking" {
-  set_time_limit(120s)
-  tab = open_saved(all_but_won_after([]))
-  tab.hide()
-  card = card_of([won_by_hints(:small, 2)])
-  store_card(tab, card, is_heard: false)
-  tab.show()
-  expect card_rows(tab).size == 1
-
-  more = card_of([won_by_hints(:small, 2), won_by_hints(:small, 3)])
-  store_card(tab, more, is_heard: false)
-  tab.press("w")
-  expect card_rows(tab).size == 3 and card_rows(tab)[0] == route_row
-}
-
-test "a win that couldn't be saved stays on the card, and is saved once there's room" {
-  set_time_limit(120s)
-  tab = open_saved(all_but_won_after([]))
-  tab.set_storage_full(true)
-  tab.press("w")
-  tab.press("l")
-  tab.hide()
-  tab.show()
-  expect card_rows(tab) == [route_row]
-
-  tab.set_storage_full(false)
-  if each(true, false) { tab.press("d") } else { start_school(tab, 2) }
-  tab.reload()
-  expect card_rows(tab) == [route_row]
 }
