@@ -1,52 +1,20 @@
 // The whole game fits a phone's screen.
-import test_tabs { BoundingBox, BrowserTab, css, open_blank_tab, role, wait }
+import test_tabs { BoundingBox, BrowserTab, css, role, wait }
 import ./architect/layout { Scale }
 import ./play/journal { Journal }
-import ./testing/driving { open_game, open_on_phone }
+import ./testing/driving { open_game, open_on_phone, open_saved }
 import ./testing/games { won_by_hints }
 import ./testing/reading { place_on_map, score }
-import ./testing/saves { store_game }
 
 with test_tabs
 
 const small_phones = [(375, 553), (360, 640), (568, 320)]
-
-test "the page fits a phone" {
-  tab = open_game()
-  tab.resize(360, 740)
-  expect not tab.overflows_horizontally(css("html"))
-  button = tab.bounding_box("Otis: turn right")
-  expect button.y + button.height <= 740.0
-}
 
 fn are_apart(a: BoundingBox, b: BoundingBox) -> Bool {
   a.x + a.width <= b.x + 0.5
     or b.x + b.width <= a.x + 0.5
     or a.y + a.height <= b.y + 0.5
     or b.y + b.height <= a.y + 0.5
-}
-
-test "on a phone either way up, the views, the map, the status line and every button all fit" {
-  set_time_limit(120s)
-  tab = open_blank_tab()
-  if each(true, false) { tab.add_touch_screen() }
-  store_game(tab, Journal { scale: :large })
-  tab.visit("/")
-  for (width, height) in [(844, 390), (390, 844)] {
-    tab.resize(width, height)
-    boxes = tab.bounding_boxes(css("canvas, .status-bar, button, header li, hgroup"))
-    expect boxes.size == 3 + 1 + (7 + 2 * 6) + 5 + 1
-    for i, box in boxes {
-      expect box.x >= 0.0 and box.x + box.width <= F64(width) and box.width >= 24.0
-      expect box.y >= 0.0 and box.y + box.height <= F64(height) and box.height >= 16.0
-      expect boxes[..i].all(other => are_apart(box, other))
-    }
-
-    for box in tab.bounding_boxes(css("canvas")) { expect min(box.width, box.height) >= 150.0 }
-    expect tab.bounding_box(css(".map canvas")).width >= 370.0
-    expect tab.bounding_box(css("main")).height <= F64(height)
-    expect not tab.overflows_horizontally(css("html"))
-  }
 }
 
 fn is_inside(box: BoundingBox, outer: BoundingBox) -> Bool {
@@ -56,20 +24,46 @@ fn is_inside(box: BoundingBox, outer: BoundingBox) -> Bool {
     and box.y + box.height <= outer.y + outer.height + 0.5
 }
 
+const parts = "canvas, button, header li, hgroup"
+
+// Resizes the tab. Nothing may be off the screen, overlap or be too small to use.
 fn expect_to_fit(tab: BrowserTab, scale: Scale, width: Int, height: Int) {
   tab.resize(width, height)
-  screen = BoundingBox { x: 0.0, y: 0.0, width: F64(width), height: F64(height) }
-  boxes = tab.bounding_boxes(css("canvas, .status-bar p, button, header li, hgroup"))
-  expect boxes.size == 3 + 2 + (7 + 2 * 6) + scale.pieces + 1
-  for box in boxes + [tab.bounding_box(css("main"))] { expect is_inside(box, screen) }
-  expect not tab.overflows_horizontally(css("html"))
-  for box in tab.bounding_boxes(css(".key")) { expect min(box.width, box.height) >= 36.0 }
-  for box in tab.bounding_boxes(css("canvas")) { expect min(box.width, box.height) >= 80.0 }
+  (bar, lines) = (tab.bounding_box(css(".status-bar")), tab.bounding_boxes(css(".status-bar p")))
+  boxes = tab.bounding_boxes(css(parts)) + [bar]
+  expect boxes.size == 3 + (7 + 2 * 6) + scale.pieces + 1 + 1
+  for box in boxes + lines + [tab.bounding_box(css("main"))] {
+    expect box.x >= 0.0 and box.x + box.width <= F64(width)
+    expect box.y >= 0.0 and box.y + box.height <= F64(height)
+  }
 
   for i, box in boxes { expect boxes[..i].all(other => are_apart(box, other)) }
-  bar = tab.bounding_box(css(".status-bar"))
-  for box in tab.bounding_boxes(css(".status-bar p")) { expect is_inside(box, bar) }
+  expect lines.size == 2 and are_apart(lines[0], lines[1])
+  for line in lines { expect is_inside(line, bar) }
+  expect not tab.overflows_horizontally(css("html"))
   expect not tab.overflows_horizontally(css("header li, .pad, .pane"))
+
+  for box in tab.bounding_boxes(css(".key")) { expect min(box.width, box.height) >= 36.0 }
+  for box in tab.bounding_boxes(css("canvas")) { expect min(box.width, box.height) >= 80.0 }
+}
+
+test "everything fits a large phone either way up, with room to spare for the views and the map" {
+  set_time_limit(120s)
+  journal = Journal { scale: :large }
+  tab = if each(true, false) { open_on_phone(journal, 390, 844) } else { open_saved(journal) }
+  for (width, height) in [(844, 390), (390, 844)] {
+    expect_to_fit(tab, :large, width, height)
+    for box in tab.bounding_boxes(css(parts)) + [tab.bounding_box(css(".status-bar"))] {
+      expect box.width >= 24.0 and box.height >= 16.0
+    }
+
+    for box in tab.bounding_boxes(css("canvas")) { expect min(box.width, box.height) >= 150.0 }
+    expect tab.bounding_box(css(".map canvas")).width >= 370.0
+  }
+}
+
+test "everything fits a narrow window that has no touch screen" {
+  expect_to_fit(open_game(), :small, 360, 740)
 }
 
 test "everything fits a small phone, in each size of school" {
