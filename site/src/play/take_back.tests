@@ -70,7 +70,7 @@ test "nothing is taken back after a win, or for a pupil with no move left" {
 
 data Made { who: Who, move: Move, before: Attention }
 
-// The ticket's words: the game that these moves would give, if they could all be made.
+// The game that these moves would give, if they could all be made.
 fn game_after(start: Game, moves: [Made]) -> Game? {
   var game = copy start
   if moves.all(made => game.play(made.who, made.move) is none) { game } else { none }

@@ -27,7 +27,7 @@ test "par lets either pupil go first, and fetch a piece and come back in one lea
   expect School.of(search, [], [Piece { equipment: :prism, square: at(3, 0) }])?.par() == 1
 }
 
-test "the ticket's schools have the pars that it gives" {
+test "ten schools of all three sizes keep their known pars" {
   set_time_limit(120s)
   (scale, numbers, pars): (Scale, List<Int>, List<Int>) = each(
     (Scale.small, [1, 2, 3, 106], [15, 20, 18, 13]),

@@ -1,4 +1,4 @@
-// Take back in the page. The tests that begin with a number are the ticket's cases.
+// Take back in the page. play/take_back.tests has its rules.
 import test_tabs { BrowserTab, css, role, wait }
 import ../play/route { all_but_won_after, first_walks, near_miss }
 import ../rules/grid { Direction }
@@ -24,7 +24,7 @@ fn expect_pupils(tab: BrowserTab, juno: (Int, Int, Direction), otis: (Int, Int, 
   expect whereabouts(tab)[1].ends_with("facing {otis.2.name}")
 }
 
-test "1. each key takes back its own pupil's turn, and a button needs a move to take back" {
+test "each key takes back its own pupil's turn, and a button needs a move to take back" {
   tab = open_game()
   tab.press("q")
   expect enabled(tab) == [false, false] and tab.stored(:local, "game") is none
@@ -36,7 +36,7 @@ test "1. each key takes back its own pupil's turn, and a button needs a move to 
   expect tab.is_disabled("Undo")
 }
 
-test "2. Undo goes on through the moves that are left" {
+test "after a Take back, Undo goes on through the moves that are left" {
   tab = open_game()
   press_all(tab, ["w", "left", "up"])
   expect counts(tab) == "2 leaps, 2 steps"
@@ -51,7 +51,7 @@ test "2. Undo goes on through the moves that are left" {
   expect tab.is_disabled("Undo")
 }
 
-test "3. two leaps become one, in a second tab and after a reload too" {
+test "a Take back can join two leaps into one, in a second tab and after a reload too" {
   set_time_limit(120s)
   (other, tab) = (open_game(), open_game())
   press_all(tab, ["d", "w", "up", "w"])
@@ -68,7 +68,7 @@ test "3. two leaps become one, in a second tab and after a reload too" {
   expect counts(tab) == "0 leaps, 0 steps"
 }
 
-test "4. a held key takes back one move, and the button another, in an earlier version's save too" {
+test "a held key takes back one move, and the button another, in an earlier version's save too" {
   set_time_limit(120s)
   tab = open_game()
   entries = `{"scale":"small","number":1,"entries":[{"move":["juno","turn_right"]},`
@@ -91,7 +91,7 @@ test "4. a held key takes back one move, and the button another, in an earlier v
   expect counts(tab) == "1 leap, 1 step"
 }
 
-test "5. the map isn't rubbed out" {
+test "a Take back doesn't rub out the map" {
   set_time_limit(120s)
   tab = open_game()
   walk_to(tab, 14, 10)
@@ -104,7 +104,7 @@ test "5. the map isn't rubbed out" {
   }
 }
 
-test "6. equipment is put back, and can be found again" {
+test "a Take back puts equipment back, to be found again" {
   set_time_limit(120s)
   tab = open_saved(first_walks(3).journal)
   expect tab.texts(css("header li"))[0] == "Prism Found"
@@ -115,7 +115,7 @@ test "6. equipment is put back, and can be found again" {
   expect tab.texts(css("header li"))[0] == "Prism Found" and counts(tab) == "3 leaps, 47 steps"
 }
 
-test "7. the star goes but the hint still counts, and nothing is taken back after the win" {
+test "a Take back clears the star but not the count of hints, and does nothing after the win" {
   set_time_limit(120s)
   tab = open_game()
   press_all(tab, ["w", "h", "left"])
@@ -133,7 +133,7 @@ test "7. the star goes but the hint still counts, and nothing is taken back afte
   expect tab.texts(css(".victory dd"))[..4] == ["Pass", "15", "15", "171"]
 }
 
-test "8. Backspace deletes a digit of the school's number, and takes nothing back" {
+test "Backspace deletes a digit of the school's number, and takes nothing back" {
   tab = open_game()
   press_all(tab, ["up", "n"])
   tab.type("School number", "123")
@@ -144,7 +144,7 @@ test "8. Backspace deletes a digit of the school's number, and takes nothing bac
   expect counts(tab) == "1 leap, 1 step"
 }
 
-test "the keys do nothing in any dialog, or with Ctrl" {
+test "Take back's keys do nothing in any dialog, or with Ctrl" {
   set_time_limit(120s)
   tab = open_game()
   press_all(tab, ["s", "down", "ctrl+q", "ctrl+backspace"])
