@@ -1,4 +1,5 @@
 @import "stet/look";
+@import "./layouts.css";
 
 @palette { color: #ffd24a; gray: cool }
 
@@ -23,7 +24,7 @@ body { background: var(--night) }
   gap: 8px;
   max-width: 2000px;
   height: 100dvh;
-  min-height: 560px;
+  min-height: var(--least-height);
   margin: auto;
   padding: 8px 12px 12px;
   background: var(--night);
@@ -59,28 +60,33 @@ hgroup p { margin: 0; font-size: 0.78rem; line-height: 1.2 }
 dialog, .toast { background: var(--slate) }
 .toasts { --toasts-inset: 72px 0 auto 0; margin-inline: auto }
 
-@media (width < 720px) {
+@variant phone {
+  h1 { font-size: 0.9rem }
+}
+
+@variant narrow-phone {
+  .game > header { column-gap: 0 }
+}
+
+@variant upright {
   .game {
     grid-template-rows: auto minmax(0, 1fr) auto minmax(0, 2.2fr);
     gap: 6px;
-    min-height: 553px;
     padding: 6px;
   }
 
-  h1 { font-size: 0.9rem }
-  .game > header { column-gap: 0 }
   .game > header > ul { order: 1; width: 100% }
   .panes, .desk { gap: 6px }
   .desk { grid-template: "map map" minmax(0, 1fr) "juno otis" auto / 1fr 1fr }
 }
 
-@media (width < 720px) and (height < 660px) {
+@variant short-upright {
   .game { grid-template-rows: auto minmax(0, 1fr) auto minmax(0, 2.7fr); padding: 4px }
   .game, .panes, .desk { gap: 4px }
 }
 
-/* On a phone on its side, each pupil has their view and their buttons at one end, under a thumb. */
-@media (width >= 568px) and (height < 560px) {
+/* Each pupil's buttons are under a thumb. */
+@variant sideways {
   .game {
     grid-template:
       "header header header" auto
@@ -89,13 +95,10 @@ dialog, .toast { background: var(--slate) }
       "status status status" auto
       / minmax(min(170px, 24vw), 1fr) minmax(0, 1.9fr) minmax(min(170px, 24vw), 1fr);
     gap: 4px;
-    min-height: 300px;
     padding: 4px 6px;
   }
 
-  h1 { font-size: 0.9rem }
   .game > header { grid-area: header; flex-wrap: nowrap; white-space: nowrap }
-  .game > header > ul { order: 0; width: auto }
   .panes, .desk { display: contents }
   .pane.juno { grid-area: left-view }
   .pane.otis { grid-area: right-view }
@@ -103,6 +106,6 @@ dialog, .toast { background: var(--slate) }
   .toasts { --toasts-inset: 0 0 auto 0 }
 }
 
-@media (568px <= width < 720px) and (height < 560px) {
+@variant small-sideways {
   h1, hgroup p { font-size: 0.65rem }
 }

@@ -84,7 +84,7 @@ test "on a small phone, a tap on the map walks a pupil there" {
   expect score(tab) == ["10 steps", "47% mapped"]
 }
 
-// These are the least sizes, and those on each side of where the layout changes.
+// These are the least sizes, and those on each side of where site/layouts.css changes something.
 const widths = [360, 384, 385, 567, 568, 719, 720, 849, 850, 999, 1000, 1149, 1150]
 const heights = [320, 359, 360, 552, 553, 559, 560, 619, 620, 659, 660]
 

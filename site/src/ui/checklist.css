@@ -29,7 +29,7 @@ small { color: var(--muted-foreground) }
 .found svg { filter: none }
 .found small { color: var(--gold) }
 
-@media (width < 1000px) {
+@variant checklist-without-names {
   ul { gap: 4px }
   li { flex: 1; flex-direction: column; gap: 0; padding: 2px }
   small { font-size: 0.62rem }

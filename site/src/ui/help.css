@@ -15,6 +15,6 @@ p, ul { margin-block: 10px }
 dd { color: var(--muted-foreground) }
 footer { display: flex; justify-content: end; margin-top: 12px }
 
-@media (width < 560px) {
+@variant help-in-one-column {
   .reference { grid-template-columns: 1fr }
 }

@@ -9,7 +9,7 @@
 
 aside { display: grid; width: 128px; padding-inline: 4px 8px }
 
-@media (width < 1150px) {
+@variant map-without-key {
   aside { display: none }
 }
 

@@ -86,19 +86,19 @@
 /* With no keyboard, a letter would mean nothing. */
 .arrow { display: none }
 
-@media (pointer: coarse), (width < 720px), (height < 560px) {
+@variant no-keyboard {
   .cap, .key small { display: none }
   .arrow { display: flex }
 }
 
-@media (width < 720px), (height < 620px) {
+@variant small-pads {
   .pad { gap: 3px; padding: 5px }
   .name { font-size: 1.05rem }
   .whereabouts { font-size: 0.7rem }
   .key { width: 48px; height: 42px }
 }
 
-@media (width < 720px) and (height < 660px), (height < 560px) {
+@variant short-phone {
   .pad { gap: 1px; padding: 2px 2px 4px }
   .name { font-size: 0.9rem; line-height: 1.2 }
   .name small { padding-block: 0; font-size: 0.65rem }
@@ -107,7 +107,7 @@
   .key { height: 38px }
 }
 
-@media (568px <= width < 720px) and (height < 560px) {
+@variant small-sideways {
   .name { gap: 6px }
   .whereabouts { font-size: 0.6rem }
   .key { width: 40px }

@@ -42,14 +42,18 @@ figcaption {
   .cured canvas { animation: none }
 }
 
-@media (width < 720px) {
-  figcaption { padding: 0 8px 2px 5px; font-size: min(2.5vw, 0.75rem); white-space: nowrap }
+@variant phone {
+  figcaption { padding: 0 8px 2px 5px; white-space: nowrap }
 }
 
-@media (width >= 568px) and (height < 560px) {
-  figcaption { padding: 0 8px 2px 5px; font-size: min(1.3vw, 0.75rem); white-space: nowrap }
+@variant upright {
+  figcaption { font-size: min(2.5vw, 0.75rem) }
 }
 
-@media (568px <= width < 720px) and (height < 560px) {
+@variant sideways {
+  figcaption { font-size: min(1.3vw, 0.75rem) }
+}
+
+@variant small-sideways {
   figcaption { padding-inline: 3px; font-size: 1.2vw }
 }

@@ -27,29 +27,35 @@ p { margin: 0 }
 strong { color: var(--gold) }
 
 /* Its height stays the same, so that the map never moves under a finger. */
-@media (width < 1270px) {
+@variant status-in-two-lines {
   .status-bar { height: 46px; font-size: 0.85rem }
 }
 
-@media (width < 850px) {
+@variant status-in-small-print {
   .status-bar { font-size: 0.72rem }
 }
 
-@media (width < 720px) {
-  .status-bar { height: 64px; gap: 8px; padding: 3px 10px }
-  .score { flex-direction: column; gap: 0; font-size: 0.7rem; text-align: end }
+@variant phone {
+  .status-bar { gap: 8px }
 }
 
-@media (width < 720px) and (height < 660px) {
+@variant upright {
+  .status-bar { height: 64px; padding: 3px 10px }
+}
+
+@variant short-upright {
   .status-bar { height: 58px; padding: 0 8px; font-size: 0.68rem }
 }
 
-@media (width >= 568px) and (height < 560px) {
-  .status-bar { height: 34px; gap: 8px; padding: 0 10px; font-size: 0.75rem }
-  .score { flex-direction: row; gap: 10px; font-size: 0.72rem }
+@variant sideways {
+  .status-bar { height: 34px; padding: 0 10px; font-size: 0.75rem }
+  .score { gap: 10px; font-size: 0.72rem }
 }
 
-@media (568px <= width < 720px) and (height < 560px) {
+@variant small-sideways {
   .status-bar { height: 44px; font-size: 0.72rem }
-  .score { flex-direction: column; gap: 0; font-size: 0.7rem }
+}
+
+@variant narrow-phone {
+  .score { flex-direction: column; gap: 0; font-size: 0.7rem; text-align: end }
 }

@@ -4,13 +4,13 @@ h2 { color: var(--gold); font-size: 1.7rem }
 .best { margin-bottom: 16px }
 footer { display: flex; flex-wrap: wrap; justify-content: end; gap: 8px }
 
-@media (width < 720px) {
+@variant narrow-phone {
   .victory { padding: 16px; font-size: 0.85rem }
   h2, .stats dd { font-size: 1.4rem }
   .stats { gap: 8px }
 }
 
-@media (width >= 568px) and (height < 560px) {
+@variant sideways {
   .victory { width: 40rem; max-width: calc(100vw - 1.5rem) }
   .stats { grid-template-columns: repeat(6, 1fr); margin-block: 10px }
 }
