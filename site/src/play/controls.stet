@@ -3,27 +3,9 @@
 import ../rules/game { Move }
 import ../rules/grid { Direction, Square }
 import ../rules/pair { Who }
+import ./keys { Key }
 import ./session
 import ./words
-
-// Keys go by their places, so that Juno's make the same shape on any keyboard.
-table binding(code: Str) -> (Who, Move)? {
-  "KeyW"       => (:juno, :forward)
-  "KeyA"       => (:juno, :turn_left)
-  "KeyS"       => (:juno, :back)
-  "KeyD"       => (:juno, :turn_right)
-  "ArrowUp"    => (:otis, :forward)
-  "ArrowLeft"  => (:otis, :turn_left)
-  "ArrowDown"  => (:otis, :back)
-  "ArrowRight" => (:otis, :turn_right)
-  else         => none
-}
-
-table taker_back(code: Str) -> Who? {
-  "KeyQ"      => :juno
-  "Backspace" => :otis
-  else        => none
-}
 
 const stride_time = 190ms
 
@@ -33,35 +15,36 @@ var held = Map<Who, Move>()
 // Returns false if the key isn't one of the pupils'.
 pub fn press(event: KeyEvent) -> Bool {
   if event.ctrl or event.meta or event.alt { return false }
-  if taker_back(event.code) is some(who) {
-    event.prevent_default()
-    if not event.repeat { take_back(who) }
-    return true
-  }
-
-  (who, move) = binding(event.code) else return false
+  (who, key) = keys.with_code(event.code) else return false
   event.prevent_default()
   if event.repeat { return true }
 
-  if move is :forward | :back { @held[who] = move }
-  if nudge(who, move) and @held.has(who) { keep_walking(who) }
+  if key.move is some(move) and move is :forward | :back { @held[who] = move }
+  if tap(who, key) and @held.has(who) { keep_walking(who) }
   true
 }
 
 pub fn release(event: KeyEvent) {
-  (who, move) = binding(event.code) else return
-  if @held.get(who) == move { @held.swap_remove(who) }
+  (who, key) = keys.with_code(event.code) else return
+  if @held.get(who) == key.move { @held.swap_remove(who) }
+}
+
+// Does what the key or its button does, just once. Returns true if the pupil made a move.
+pub fn tap(who: Who, key: Key) -> ignorable Bool {
+  if key.move is some(move) { return nudge(who, move) }
+  take_back(who)
+  false
 }
 
 // Makes one move, in place of any walk that the pupil was on.
-pub fn nudge(who: Who, move: Move) -> ignorable Bool {
+fn nudge(who: Who, move: Move) -> Bool {
   follow.stop_for(who)
   keep_walking.stop_for(who)
   session.play(who, move, chooses: true)
 }
 
 // One that does nothing leaves the friend's walk alone.
-pub fn take_back(who: Who) {
+fn take_back(who: Who) {
   if session.take_back(who) { stop_walking() }
 }
 

@@ -3,7 +3,11 @@ import widgets/dialog
 import widgets/shortcuts
 import ../play/commands { Order }
 import ../play/dialogs
+import ../play/keys { Key }
+import ../rules/pair { Who }
 import ./map_key { MapKey }
+
+const juno_letters = Key.all.filter(key => key != :take_back).map(key => key.title(:juno)).join(" ")
 
 pub view Help() {
   <dialog.Dialog class="help" aria-label="How to play" on.close={dialogs.close()}>
@@ -29,7 +33,7 @@ pub view Help() {
       </li>
       <li>
         <strong>"Walk "</strong>
-        "Juno with W A S D and Otis with the arrow keys. Or click a pupil on the map, and then a dot. "
+        "Juno with {juno_letters} and Otis with the arrow keys. Or click a pupil on the map, and then a dot. "
         "Pointing at a dot shows what can be seen from there."
       </li>
       <li>
@@ -65,8 +69,11 @@ pub view Help() {
             </dd>
           </div>
         }
-        <div><dt>"Take back for Juno"</dt><dd><kbd>"Q"</kbd></dd></div>
-        <div><dt>"Take back for Otis"</dt><dd><kbd>"Backspace"</kbd></dd></div>
+        for who in Who.all {
+          <div>
+            <dt>"Take back for {who.title}"</dt><dd><kbd>{Key.take_back.title(who)}</kbd></dd>
+          </div>
+        }
       </dl>
     </div>
     <footer><button class="primary" on.click={dialogs.close()}>"Play"</button></footer>

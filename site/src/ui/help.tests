@@ -26,3 +26,9 @@ test "Help explains leaps, par, grades and Take back, and lists each command onc
   expect tab.texts(css(".shortcuts dd"))
     == ["U or Ctrl Z", "L", "H", "N", "R", "M", "?", "Q", "Backspace"]
 }
+
+test "Help says which keys walk each pupil" {
+  tab = open_game()
+  tab.press("?")
+  expect tab.has_text(role(:dialog), "Walk Juno with W A S D and Otis with the arrow keys.")
+}

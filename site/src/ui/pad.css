@@ -73,15 +73,15 @@
 .right { grid-area: right }
 
 /* It's where its key is on a keyboard, and is hollow so that it isn't mistaken for a move. */
-.take-back {
+.take_back {
   grid-area: 1 / 1;
   background: none;
   box-shadow: inset 0 0 0 2px var(--pupil);
   color: var(--pupil);
 }
 
-.otis .take-back { grid-area: 1 / 3 }
-.take-back:disabled { opacity: 0.4; filter: none; translate: none }
+.otis .take_back { grid-area: 1 / 3 }
+.take_back:disabled { opacity: 0.4; filter: none; translate: none }
 
 /* With no keyboard, a letter would mean nothing. */
 .arrow { display: none }

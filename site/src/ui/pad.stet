@@ -1,17 +1,23 @@
 // A pupil's card, which says where they are, and has a button for each of their keys.
 import icons { Icon }
 import ../play/controls
+import ../play/keys { Key }
 import ../play/session
 import ../play/words
-import ../rules/game { Move }
 import ../rules/pair { Who }
 import ./tap_button { TapButton }
 
-table Key | move: Move  | label: Str     | letter: Str | arrow: icons.Drawing {
-  forward | :forward    | "step forward" | "W"         | icons.arrow_up
-  left    | :turn_left  | "turn left"    | "A"         | icons.arrow_left
-  back    | :back       | "step back"    | "S"         | icons.arrow_down
-  right   | :turn_right | "turn right"   | "D"         | icons.arrow_right
+table arrow_for(key: Key) -> icons.Drawing {
+  :forward   => icons.arrow_up
+  :left      => icons.arrow_left
+  :back      => icons.arrow_down
+  :right     => icons.arrow_right
+  :take_back => icons.undo_2
+}
+
+// Otis's keys have signs on them, where Juno's have letters.
+fn sign_for(key: Key) -> icons.Drawing {
+  if key == :take_back { icons.delete } else { arrow_for(key) }
 }
 
 pub view Pad(who: Who) {
@@ -30,27 +36,16 @@ pub view Pad(who: Who) {
         <TapButton
           class="plain key {key.name}"
           aria-label="{who.title}: {key.label}"
-          on.press={controls.nudge(who, key.move)}
+          disabled={key == :take_back and not session.game.has_move_to_take_back(who)}
+          on.press={controls.tap(who, key)}
         >
           <span class="cap">
-            if who == :juno { {key.letter} } else { <Icon name={key.arrow}/> }
+            if who == :juno { {key.title(who)} } else { <Icon name={sign_for(key)}/> }
           </span>
-          <span class="arrow"><Icon name={key.arrow}/></span>
-          <small>{key.name}</small>
+          <span class="arrow"><Icon name={arrow_for(key)}/></span>
+          <small>{key.name.replace("_", " ")}</small>
         </TapButton>
       }
-      <TapButton
-        class="plain key take-back"
-        aria-label="{who.title}: take back"
-        disabled={not session.game.has_move_to_take_back(who)}
-        on.press={controls.take_back(who)}
-      >
-        <span class="cap">
-          if who == :juno { "Q" } else { <Icon name={icons.delete}/> }
-        </span>
-        <span class="arrow"><Icon name={icons.undo_2}/></span>
-        <small>"take back"</small>
-      </TapButton>
     </div>
   </section>
 }

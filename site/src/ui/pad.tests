@@ -1,4 +1,4 @@
-import test_tabs
+import test_tabs { css }
 import ../testing/driving { click_square, open_game, press_all, walk_to }
 import ../testing/reading { score, status, whereabouts }
 
@@ -27,4 +27,10 @@ test "a pupil's card says when they're on the stairs, where a railing and a wind
   expect status(tab) == "Otis can’t get past the railing."
   press_all(tab, ["right", "right", "up"])
   expect status(tab) == "Otis can’t get past the window." and score(tab)[0] == "26 steps"
+}
+
+test "each button says what it does, and Juno's have their keys' letters" {
+  tab = open_game()
+  expect tab.texts(css(".juno .cap")) == ["W", "A", "S", "D", "Q"]
+  expect tab.texts(css(".otis .key small")) == ["forward", "left", "back", "right", "take back"]
 }
