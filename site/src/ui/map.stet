@@ -2,11 +2,11 @@
 import browser
 import ../paint/map as painter
 import ../paint/sheet { Sheet }
-import ../paint/surface { Surface }
 import ../play/controls
 import ../play/session
 import ../play/theater
 import ../rules/grid { Square }
+import ./easel { easel }
 import ./map_key { MapKey }
 
 fn square_under(event: PointerEvent) -> Square {
@@ -14,10 +14,7 @@ fn square_under(event: PointerEvent) -> Square {
 }
 
 pub view MapView() {
-  var canvas: HTMLCanvasElement? = none
-
-  // A resize spoils the picture, and so does a restart of the browser's graphics.
-  var times_spoiled = 0
+  live picture = easel()
   var pointed: Square? = none
 
   live is_clickable =
@@ -26,9 +23,10 @@ pub view MapView() {
   live signs = theater.signs_for(session.walker)
 
   task repaint {
-    restart on theater.stage, session.game.now, session.atlas, @signs, @pointed, @times_spoiled
+    restart on theater.stage, session.game.now, session.atlas, @signs, @pointed
+    restart on @picture.times_spoiled
 
-    surface = Surface.of(@canvas else return) else return
+    surface = @picture.blank_surface() else return
     painter.paint(surface, session.game, session.atlas, theater.stage, @signs, @pointed)
   }
 
@@ -45,15 +43,7 @@ pub view MapView() {
         controls.choose_square(square_under(event))
       }
     >
-      <canvas
-        role="img"
-        aria-label="The pupils’ map"
-        on.mount={
-          @canvas = element
-          ResizeObserver(_ => @times_spoiled += 1).observe(element)
-          element.on_contextrestored(_ => @times_spoiled += 1)
-        }
-      ></canvas>
+      <canvas role="img" aria-label="The pupils’ map" on.mount={@picture.mount(element)}></canvas>
     </div>
     <aside><MapKey/></aside>
   </div>

@@ -2,17 +2,14 @@
 import browser
 import math { pi }
 import ../paint/eyesight
-import ../paint/surface { Surface }
 import ../play/session
 import ../play/theater
 import ../rules/pair { Who }
 import ../scene/stage { Glance }
+import ./easel { easel }
 
 pub view Pane(who: Who) {
-  var canvas: HTMLCanvasElement? = none
-
-  // A resize spoils the picture, and so does a restart of the browser's graphics.
-  var times_spoiled = 0
+  live picture = easel()
 
   // Where a drag to look around began.
   var grip: (F64, F64)? = none
@@ -23,9 +20,9 @@ pub view Pane(who: Who) {
   live signs = theater.signs_for(if session.leader == @eyes { @eyes } else { @eyes.friend() })
 
   task repaint {
-    restart on theater.stage, session.game.now, @signs, @times_spoiled
+    restart on theater.stage, session.game.now, @signs, @picture.times_spoiled
 
-    surface = Surface.of(@canvas else return) else return
+    surface = @picture.blank_surface() else return
     eyesight.paint(surface, session.game, session.cells, theater.stage, @eyes, @signs)
   }
 
@@ -53,11 +50,7 @@ pub view Pane(who: Who) {
       on.pointermove={look_around(event)}
       on.pointerup={let_go()}
       on.pointercancel={let_go()}
-      on.mount={
-        @canvas = element
-        ResizeObserver(_ => @times_spoiled += 1).observe(element)
-        element.on_contextrestored(_ => @times_spoiled += 1)
-      }
+      on.mount={@picture.mount(element)}
     ></canvas>
     <figcaption>
       <strong>"{who.title} sees"</strong>
