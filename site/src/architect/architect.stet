@@ -10,7 +10,7 @@ import ./doors { Door }
 import ./interiors
 import ./layout { Lot, Scale }
 
-// For each square that a pupil can get to, the fewest turns that it takes. They're in the order in
+// For each square that a pupil can get to, the fewest leaps that it takes. They're in the order in
 // which the search came to them.
 type Reach = Map<Square, Int>
 
@@ -51,8 +51,8 @@ fn starting_pair(lots: [Lot]) -> Pair {
 fn reach_of(search: Search) -> Reach {
   var reach = Reach()
   for visit in search.visits {
-    _ = reach.get_or_insert(visit.pair.juno, visit.turns)
-    _ = reach.get_or_insert(visit.pair.otis, visit.turns)
+    _ = reach.get_or_insert(visit.pair.juno, visit.leaps)
+    _ = reach.get_or_insert(visit.pair.otis, visit.leaps)
   }
 
   reach
@@ -72,7 +72,7 @@ fn sticking_door(plan: Plan, hung: [Door], is_open: [Bool]) -> Door? {
 }
 
 // Each piece goes in a room of its own, on the square that the search came to last. Rooms with
-// balconies get one first, and then those that take the most turns.
+// balconies get one first, and then those that take the most leaps.
 fn hiding_places(scale: Scale, rooms: [Room], reach: Reach, edit rng: Rng) -> List<Piece> {
   found_in_order = reach.keys()
   var spots = List<(Bool, Int, Square)>()
@@ -82,7 +82,7 @@ fn hiding_places(scale: Scale, rooms: [Room], reach: Reach, edit rng: Rng) -> Li
     spots.push((room.kind.has_balcony(), reach[square], square))
   }
 
-  spots.sort_by(((has_balcony, turns, _)) => (not has_balcony, -turns))
+  spots.sort_by(((has_balcony, leaps, _)) => (not has_balcony, -leaps))
   equipment = rng.sample(Equipment.all[..scale.pieces], scale.pieces)
   List.filled_by(scale.pieces, i => Piece { equipment: equipment[i], square: spots[i].2 })
 }

@@ -43,7 +43,7 @@ pub fn Journal.is_in_school_of(self, other: Journal) -> Bool {
 }
 
 // This has all that's in the earlier journal, and perhaps more.
-pub fn Journal.goes_on_from(self, earlier: Journal) -> Bool {
+pub fn Journal.begins_with(self, earlier: Journal) -> Bool {
   known = earlier.entries.size
   @is_in_school_of(earlier) and @entries.size >= known and @entries[..known] == earlier.entries
 }

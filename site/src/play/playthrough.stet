@@ -198,7 +198,7 @@ pub fn Playthrough.grade(self) -> Grade? {
 pub fn Playthrough.change_to(edit self, journal: Journal) {
   claim @journal == journal
 
-  if not journal.goes_on_from(@journal) {
+  if not journal.begins_with(@journal) {
     self = Playthrough(journal)
     return
   }

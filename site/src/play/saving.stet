@@ -35,7 +35,7 @@ task follow_other_tabs {
 
   if slots.game.take_news() {
     theirs = slots.game.value
-    if @has_unsaved_moves and not theirs.goes_on_from(session.journal) { warn_of_lost_moves() }
+    if @has_unsaved_moves and not theirs.begins_with(session.journal) { warn_of_lost_moves() }
     @has_unsaved_moves = false
     show(theirs)
     slots.card.look()

@@ -58,7 +58,7 @@ pub fn change_to(journal: Journal) {
 }
 
 // Returns false if the move was refused, or the game is over. A key or a click `chooses` the pupil
-// that it moves, and Undo takes that back with the move. The later steps of a walk don't choose.
+// that it moves, and Undo reverses that with the move. The later steps of a walk don't choose.
 pub fn play(who: Who, move: Move, chooses: Bool = false) -> Bool {
   attention_before = copy @attention
   if chooses { choose_walker(who) }
@@ -66,8 +66,8 @@ pub fn play(who: Who, move: Move, chooses: Bool = false) -> Bool {
   // The rules would refuse this too, but a key that's pressed after the end shouldn't get a bump.
   if @game.is_won() { return false }
   @refused = none
-  @attention.leader = if bustle.running_for(who.friend()) { none } else { who }
-  bustle(who)
+  @attention.leader = if count_as_moving.running_for(who.friend()) { none } else { who }
+  count_as_moving(who)
 
   before = @game.now
   if record(:move(who, move), attention_before) is some(refusal) {
@@ -100,18 +100,19 @@ fn announce(who: Who, before: Scene) {
 pub fn undo() {
   mover = @game.now.last_mover
   record(:undo, @attention)
-  look_back(mover)
+  restore_attention(mover)
 }
 
 pub fn undo_leap() {
   leaper = @game.now.leaper else return
   @playthrough.undo_leap(@attention)
   @changes_made += 1
-  look_back(leaper)
+  restore_attention(leaper)
 }
 
-// `mover` made the last move that was undone.
-fn look_back(mover: Who) {
+// This also clears any refusal or hint. `mover` made the last move that was undone, and is chosen
+// if the journal doesn't say who was walking.
+fn restore_attention(mover: Who) {
   (@attention, @refused, @hint) = (@journal.restored else Attention.on(mover), none, none)
 }
 
@@ -126,7 +127,7 @@ pub fn take_back(who: Who) -> Bool {
   }
 
   @changes_made += 1
-  look_back(who)
+  restore_attention(who)
   announce(who, before)
   true
 }
@@ -159,8 +160,8 @@ pub fn look_away_from_wall(who: Who) {
   if @leader == who and is_at_dead_end { @attention.leader = none }
 }
 
-// This runs for a moment after each of a pupil's moves.
-action bustle(who: Who) {
+// A pupil counts as moving while this runs, which is for a moment after each of their moves.
+action count_as_moving(who: Who) {
   restart if running for who
 
   await sleep(900ms)

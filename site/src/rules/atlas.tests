@@ -1,6 +1,6 @@
 import ../architect/architect { design }
 import ../architect/layout { Scale }
-import ./plain_searches { turns_by_brute_force }
+import ./plain_searches { positions_by_brute_force }
 import ./school { School }
 import ./search { Search }
 import ./sketches { Feature, at, plan_with, sketch }
@@ -27,7 +27,7 @@ test "the figure is the share of what the pupils could ever map" (features: List
   (plan, start) = (plan_with(features), Pair { juno: at(1, 1), otis: at(2, 1) })
   room = Room { kind: :lab, left: 0, top: 0, width: 4, depth: each(3, 4) }
   school = School.of(Search(plan, start), [room], []) else return
-  positions = turns_by_brute_force(plan, start).keys()
+  positions = positions_by_brute_force(plan, start).keys()
   var finished = Atlas(plan, start), atlas = Atlas(plan, start)
   for pair in positions { finished.survey(plan, pair) }
 

@@ -212,7 +212,7 @@ pub fn Game.play(edit self, who: Who, move: Move) -> Refusal? {
   none
 }
 
-// Takes back the last move, if there is one.
+// Undoes the last move, if there is one.
 pub fn Game.undo(edit self) {
   claim if (old @past).is_empty() { identical(self, old self) } else { @past + [@now] == old @past }
   claim identical(@school, old @school)

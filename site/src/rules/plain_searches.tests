@@ -6,17 +6,18 @@ import ./pair { Pair, Who, are_side_by_side, refusal }
 import ./plan { Plan }
 import ./school { Piece }
 
-// This keeps trying every step from every position, until nothing gets any cheaper.
-pub fn turns_by_brute_force(plan: Plan, start: Pair) -> Map<Pair, Int> {
+// The fewest leaps to each position. This keeps trying every step from every position, until nothing
+// gets any cheaper.
+pub fn positions_by_brute_force(plan: Plan, start: Pair) -> Map<Pair, Int> {
   var costs = Map<(Pair, Who?), Int>(), has_changed = true
   costs[(start, none)] = 0
   while has_changed {
     has_changed = false
-    for (pair, last_walker), turns in copy costs {
+    for (pair, last_walker), leaps in copy costs {
       for who in Who.all {
         for direction in Direction.all {
           if refusal(plan, pair, who, direction) is not none { continue }
-          cost = if last_walker == who { turns } else { turns + 1 }
+          cost = if last_walker == who { leaps } else { leaps + 1 }
           key = (pair.stepped(who, direction), some(who))
           if cost < (costs.get(key) else cost + 1) {
             costs[key] = cost
@@ -28,13 +29,13 @@ pub fn turns_by_brute_force(plan: Plan, start: Pair) -> Map<Pair, Int> {
   }
 
   var fewest = Map<Pair, Int>()
-  for (pair, _), turns in costs { fewest[pair] = min(turns, fewest.get(pair) else turns) }
+  for (pair, _), leaps in costs { fewest[pair] = min(leaps, fewest.get(pair) else leaps) }
   fewest
 }
 
 data Position { pair: Pair, missing: List<Piece>, stepped_last: Who? }
 
-// This tries every step from every position, and those that cost no leap first.
+// The fewest leaps to a win. This tries every step from every position, and the free ones first.
 pub fn fewest_leaps_by_brute_force(game: Game) -> Int {
   (plan, now) = (game.school.plan, game.now)
   var queue = Deque<(Position, Int)>(), tried = Set<Position>()

@@ -1,24 +1,24 @@
-// A search of the pair's positions. The pupils take turns, and in one turn a pupil may walk as far
-// as their friend can see. The search finds each position by the fewest turns.
+// A search of the pair's positions. In one leap, a pupil may walk as far as their friend can see.
+// The search finds each position by the fewest leaps.
 import ./grid { Direction, Square }
 import ./pair { Pair, Who, is_allowed, refusal }
 import ./plan { Plan }
 
 // A position that's one step from an earlier visit, its parent.
-pub data Visit { pair: Pair, parent: Size, turns: Int }
+pub data Visit { pair: Pair, parent: Size, leaps: Int }
 
-// The visits are in order of their turns. The first is the start.
+// The visits are in order of their leaps. The first is the start.
 pub type Search { pub readonly plan: Plan, pub readonly visits: List<Visit> }
   claim is_tree(@plan, @visits)
 
 pub fn Search.new(plan: Plan, start: Pair) -> Search {
   claim result.plan == plan and result.visits[0].pair == start
 
-  var visits: List<Visit> = [Visit { pair: start, parent: 0, turns: 0 }]
+  var visits: List<Visit> = [Visit { pair: start, parent: 0, leaps: 0 }]
   var seen = Set<Int>(), next: Size = 0
   while next < visits.size {
-    take_turn(plan, edit visits, edit seen, next, :juno)
-    take_turn(plan, edit visits, edit seen, next, :otis)
+    add_leap(plan, edit visits, edit seen, next, :juno)
+    add_leap(plan, edit visits, edit seen, next, :otis)
     next += 1
   }
 
@@ -60,7 +60,7 @@ pub fn Search.squares_reached(self) -> Set<Square> {
 
 // Adds every position that `walker` can reach from a visit while the friend stands still. The end
 // of the list serves as the queue.
-fn take_turn(plan: Plan, edit visits: List<Visit>, edit seen: Set<Int>, origin: Size, walker: Who) {
+fn add_leap(plan: Plan, edit visits: List<Visit>, edit seen: Set<Int>, origin: Size, walker: Who) {
   proved require is_tree(plan, visits) and origin < visits.size
   claim is_tree(plan, visits) and visits[0] == (old visits)[0] and visits.size >= (old visits).size
 
@@ -68,10 +68,10 @@ fn take_turn(plan: Plan, edit visits: List<Visit>, edit seen: Set<Int>, origin: 
   if seen.has(key) { return }
   seen.add(key)
 
-  turns = visits[origin].turns + 1
+  leaps = visits[origin].leaps + 1
   var from = origin, next = visits.size
   loop {
-    add_steps(plan, edit visits, edit seen, from, walker, turns)
+    add_steps(plan, edit visits, edit seen, from, walker, leaps)
     if next >= visits.size { return }
     from = next
     next += 1
@@ -84,7 +84,7 @@ fn add_steps(
   edit seen: Set<Int>,
   parent: Size,
   walker: Who,
-  turns: Int,
+  leaps: Int,
 ) {
   proved require is_tree(plan, visits) and parent < visits.size
   claim is_tree(plan, visits) and visits[0] == (old visits)[0] and visits.size >= (old visits).size
@@ -99,7 +99,7 @@ fn add_steps(
     key = key_of(plan, pair, walker)
     if seen.has(key) or refusal(plan, before, walker, direction) is not none { continue }
     seen.add(key)
-    visits.push(Visit { pair, parent, turns })
+    visits.push(Visit { pair, parent, leaps })
   }
 }
 

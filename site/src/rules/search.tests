@@ -1,18 +1,18 @@
-import ./plain_searches { turns_by_brute_force }
+import ./plain_searches { positions_by_brute_force }
 import ./sketches { Feature, at, plan_with, sketch }
 
-fn fewest_turns(search: Search, pair: Pair) -> Int? {
-  search.visits.first_where(visit => visit.pair == pair)?.turns
+fn fewest_leaps(search: Search, pair: Pair) -> Int? {
+  search.visits.first_where(visit => visit.pair == pair)?.leaps
 }
 
-test "the search finds every position, by the fewest turns" (features: List<Feature>) {
+test "the search finds every position, by the fewest leaps" (features: List<Feature>) {
   set_time_limit(120s)
   plan = plan_with(features)
   start = Pair { juno: at(1, 1), otis: at(2, 1) }
   search = Search(plan, start)
-  expected = turns_by_brute_force(plan, start)
+  expected = positions_by_brute_force(plan, start)
   expect Set.of(search.visits.map(visit => visit.pair)).size == expected.size
-  for pair, turns in expected { expect fewest_turns(search, pair) == turns }
+  for pair, leaps in expected { expect fewest_leaps(search, pair) == leaps }
 }
 
 test "both pupils get through a swing door that has a window beside it" {
@@ -22,7 +22,7 @@ test "both pupils get through a swing door that has a window beside it" {
     . . .
     """
   search = Search(sketch(rooms), Pair { juno: at(0, 0), otis: at(2, 0) })
-  expect fewest_turns(search, Pair { juno: at(2, 1), otis: at(0, 1) }) == 2
+  expect fewest_leaps(search, Pair { juno: at(2, 1), otis: at(0, 1) }) == 2
 }
 
 test "nobody gets through a swing door that has no window" {
