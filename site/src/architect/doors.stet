@@ -54,14 +54,15 @@ fn approach(square: Square, side: Direction) -> [Square; 4] {
   [square.next(side.opposite()), square, square.next(side), square.next(side).next(side)]
 }
 
-fn is_floor(lots: [Lot], border: Border, square: Square) -> Bool {
+fn is_open_in_either_room(lots: [Lot], border: Border, square: Square) -> Bool {
   interiors.is_open_floor(lots[border.first], square)
     or interiors.is_open_floor(lots[border.second], square)
 }
 
 fn door_sites(lots: [Lot], border: Border) -> List<Int> {
   List.filled_by(border.squares.size, site => site).filter(site => {
-    approach(border.squares[site], border.side).all(square => is_floor(lots, border, square))
+    approach(border.squares[site], border.side)
+      .all(square => is_open_in_either_room(lots, border, square))
   })
 }
 

@@ -33,16 +33,16 @@ pub fn Atlas.percent_of(self, squares: [Square]) -> Int {
   100 * squares.count(square => @has(square)) / squares.size
 }
 
-// Those of the floor's squares that would get onto the map, if the pupils went everywhere that the
+// Those of the indoor squares that would get onto the map, if the pupils went everywhere that the
 // search did.
-pub fn mappable_squares(search: Search, floor: [Square]) -> List<Square> {
+pub fn mappable_squares(search: Search, indoors: [Square]) -> List<Square> {
   claim every square: Square {
-    result.has(square) == (floor.has(square) and can_be_mapped(search, square))
+    result.has(square) == (indoors.has(square) and can_be_mapped(search, square))
   }
 
   finished = Atlas.drawn_from(search.plan, search.squares_reached())
   prove every square: Square { finished.has(square) == can_be_mapped(search, square) }
-  floor.filter(square => finished.has(square))
+  indoors.filter(square => finished.has(square))
 }
 
 // A survey from each viewpoint would be slow, so this stops at the first that sees a square.

@@ -80,10 +80,10 @@ fn settled_row(lookouts: [Lookout], counts: Counts, missing: [Piece]) -> List<Si
   }
 }
 
-// A piece that's on the lookout's floor costs no leap, and nor does meeting there at the end.
+// A piece that's on the lookout's stretch costs no leap, and nor does meeting there at the end.
 fn known_count(counts: Counts, missing: [Piece], lookout: Lookout, number: Size) -> Size? {
   if missing.is_empty() and lookout.can_meet { return 0 }
-  piece = try missing.first_where(piece => lookout.floor.has(piece.square))
+  piece = try missing.first_where(piece => lookout.stretch.has(piece.square))
   counts[without(missing, piece.square)][number]
 }
 
@@ -143,7 +143,7 @@ spec fn follows_rule(
 ) -> Bool {
   opaque
   count = entry(row, number)
-  if missing.first_where(piece => lookout.floor.has(piece.square)) is some(piece) {
+  if missing.first_where(piece => lookout.stretch.has(piece.square)) is some(piece) {
     return count == count_at(counts, without(missing, piece.square), number)
   }
 
@@ -164,14 +164,14 @@ proof fn stays_settled(
 }
 
 // The squares that the walker can get to in this leap.
-pub spec fn Countdown.floor(self, stance: Stance) -> [Square] {
-  @lookouts.all.get(@lookouts.numbers.get(stance) else 0)?.floor else []
+pub spec fn Countdown.stretch(self, stance: Stance) -> [Square] {
+  @lookouts.all.get(@lookouts.numbers.get(stance) else 0)?.stretch else []
 }
 
-// With a piece on the floor, the count is what it would be without that piece.
+// With a piece on the stretch, the count is what it would be without that piece.
 proof fn fetching_is_free(countdown: Countdown, stance: Stance, missing: [Piece], piece: Piece) {
   require countdown.covers(stance, missing)
-  require missing.first_where(it => countdown.floor(stance).has(it.square)) == piece
+  require missing.first_where(it => countdown.stretch(stance).has(it.square)) == piece
 
   spec rest = without(missing, piece.square)
   claim countdown.covers(stance, rest) and rest.size < missing.size
@@ -189,18 +189,19 @@ proof fn fetching_is_free(countdown: Countdown, stance: Stance, missing: [Piece]
 }
 
 pub spec fn Countdown.can_finish(self, stance: Stance, missing: [Piece]) -> Bool {
-  missing.is_empty() and any square in @floor(stance) {
+  missing.is_empty() and any square in @stretch(stance) {
     are_together(@lookouts.plan, Pair { juno: square, otis: stance.watcher })
   }
 }
 
-// With no piece on the floor, the leap either wins, or is followed by the best that can follow it.
+// With no piece on the stretch, the leap either wins, or is followed by the best that can follow
+// it.
 pub proof fn leap_ends(countdown: Countdown, stance: Stance, missing: [Piece]) {
   require countdown.covers(stance, missing)
-  require every piece in missing { not countdown.floor(stance).has(piece.square) }
+  require every piece in missing { not countdown.stretch(stance).has(piece.square) }
 
   spec count = countdown.count(stance, missing)
-  claim every square in countdown.floor(stance) {
+  claim every square in countdown.stretch(stance) {
     next = Stance { walker: stance.watcher, watcher: square }
     countdown.covers(next, missing) and count <= 1 + countdown.count(next, missing)
   }
@@ -208,7 +209,7 @@ pub proof fn leap_ends(countdown: Countdown, stance: Stance, missing: [Piece]) {
   claim if countdown.can_finish(stance, missing) {
     count == 0
   } else {
-    any square in countdown.floor(stance) {
+    any square in countdown.stretch(stance) {
       count == 1 + countdown.count(Stance { walker: stance.watcher, watcher: square }, missing)
     }
   }
@@ -218,30 +219,33 @@ pub proof fn leap_ends(countdown: Countdown, stance: Stance, missing: [Piece]) {
   prove is_settled(countdown.lookouts.all, countdown.counts, missing, countdown.counts[missing])
   prove follows_rule(countdown.counts, missing, countdown.counts[missing], lookout, number)
   prove countdown.can_finish(stance, missing) == (missing.is_empty() and lookout.can_meet)
-  prove every i in 0..lookout.floor.size {
-    countdown.count(Stance { walker: stance.watcher, watcher: lookout.floor[i] }, missing)
+  prove every i in 0..lookout.stretch.size {
+    countdown.count(Stance { walker: stance.watcher, watcher: lookout.stretch[i] }, missing)
       == entry(countdown.counts[missing], lookout.handovers[i])
   }
 }
 
-// Having less to find never costs more, and what's on the floor is as good as found.
+// Having less to find never costs more, and what's on the stretch is as good as found.
 pub proof fn less_is_no_worse(countdown: Countdown, stance: Stance, more: [Piece], less: [Piece]) {
   require countdown.covers(stance, more) and countdown.covers(stance, less)
-  require every piece in less { more.has(piece) or countdown.floor(stance).has(piece.square) }
+  require every piece in less {
+    more.has(piece) or countdown.stretch(stance).has(piece.square)
+  }
+
   claim countdown.count(stance, less) <= countdown.count(stance, more)
   decreases (countdown.count(stance, more), more.size + less.size)
 
-  if more.first_where(it => countdown.floor(stance).has(it.square)) is some(piece) {
+  if more.first_where(it => countdown.stretch(stance).has(it.square)) is some(piece) {
     fetching_is_free(countdown, stance, more, piece)
     less_is_no_worse(countdown, stance, without(more, piece.square), less)
-  } else if less.first_where(it => countdown.floor(stance).has(it.square)) is some(piece) {
+  } else if less.first_where(it => countdown.stretch(stance).has(it.square)) is some(piece) {
     fetching_is_free(countdown, stance, less, piece)
     less_is_no_worse(countdown, stance, more, without(less, piece.square))
   } else {
     leap_ends(countdown, stance, more)
     leap_ends(countdown, stance, less)
     prove if less.size > 0 { more.has(less[0]) }
-    prove every square in countdown.floor(stance) {
+    prove every square in countdown.stretch(stance) {
       if countdown.count(stance, more)
           == 1 + countdown.count(Stance { walker: stance.watcher, watcher: square }, more) {
         countdown.count(stance, less) <= countdown.count(stance, more)
@@ -259,7 +263,7 @@ pub proof fn handover_costs_a_leap(countdown: Countdown, stance: Stance, missing
   claim countdown.count(stance, missing) <= 1 + countdown.count(stance.handed_over(), missing)
   decreases missing.size
 
-  if missing.first_where(it => countdown.floor(stance).has(it.square)) is some(piece) {
+  if missing.first_where(it => countdown.stretch(stance).has(it.square)) is some(piece) {
     fetching_is_free(countdown, stance, missing, piece)
     handover_costs_a_leap(countdown, stance, without(missing, piece.square))
     less_is_no_worse(countdown, stance.handed_over(), missing, without(missing, piece.square))

@@ -4,7 +4,7 @@ import ./grid { Square }
 import ./lookouts { Stance }
 import ./pair { Pair, Who, are_side_by_side }
 import ./par { best_walker, finish_with, has_somewhere_to_go, is_good, is_good_end }
-import ./range { Range, floor_of }
+import ./range { Range, stretch_of }
 
 pub data Hint { who: Who, square: Square }
 
@@ -25,11 +25,11 @@ pub fn hint_for(game: Game) -> Hint? {
 
   if game.is_won() { return none }
   who = next_walker(game)
-  floor = floor_of(game.school.plan, game.now.pair, who)
-  proof has_somewhere_to_go(game, who, floor)
-  square = try (floor[1..].first_where(
+  stretch = stretch_of(game.school.plan, game.now.pair, who)
+  proof has_somewhere_to_go(game, who, stretch)
+  square = try (stretch[1..].first_where(
     square => game.now.missing.any(piece => piece.square == square)
-  ) else floor[1..].first_where(square => ends_leap_well(game, who, square)))
+  ) else stretch[1..].first_where(square => ends_leap_well(game, who, square)))
 
   Hint { who, square }
 }
@@ -52,7 +52,7 @@ pub fn leaps_with(game: Game, who: Who) -> Int {
 
 // From this square, the game is won, or is a leap nearer to it once the friend sets off.
 fn ends_leap_well(game: Game, who: Who, square: Square) -> Bool {
-  proved require game.school.countdown.floor(Stance.of(game.now.pair, who)).has(square)
+  proved require game.school.countdown.stretch(Stance.of(game.now.pair, who)).has(square)
   claim result == is_good_end(game.school, game.now, who, square)
 
   (countdown, missing) = (game.school.countdown, game.now.missing)

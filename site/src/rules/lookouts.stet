@@ -1,10 +1,10 @@
 // The pair's positions, grouped by where a leap can go. A lookout is a square to watch from, along
-// with one stretch of floor that the friend can walk while they're watched from there.
-import ./floor { can_step, floors_agree, is_floor }
+// with one stretch of squares that the friend can walk while they're watched from there.
+import ./stretch { can_step, stretches_agree, is_stretch }
 import ./grid { Direction, Square }
 import ./pair { Pair, Who, are_side_by_side, are_together, is_allowed, is_safe }
 import ./plan { Plan }
-import ./range { floor_of }
+import ./range { stretch_of }
 
 // A position during a leap. The rules treat the pupils alike, so it doesn't say which is which.
 pub data Stance { walker: Square, watcher: Square }
@@ -18,8 +18,8 @@ pub fn Stance.pair(self) -> Pair { Pair { juno: @walker, otis: @watcher } }
 
 pub data Lookout {
   watcher: Square,
-  floor: List<Square>,
-  // The numbers of the lookouts that the next leap can have, one for each square of the floor.
+  stretch: List<Square>,
+  // The numbers of the lookouts that the next leap can have, one for each square of the stretch.
   handovers: List<Size> = [],
   // The walker can get to the watcher's side.
   can_meet: Bool = false,
@@ -59,24 +59,24 @@ fn link(plan: Plan, edit all: List<Lookout>, edit numbers: Map<Stance, Size>, nu
   claim all.size >= (old all).size and every i in 0..number { all[i] == (old all)[i] }
   claim is_linked(plan, all[number], numbers)
 
-  (watcher, floor) = (copy all[number].watcher, copy all[number].floor)
+  (watcher, stretch) = (copy all[number].watcher, copy all[number].stretch)
   var handovers = List<Size>()
-  for done, square in floor {
+  for done, square in stretch {
     invariant are_numbered(plan, all, numbers) and keeps(old numbers, numbers)
     invariant all.size >= (old all).size and every i in 0..=number { all[i] == (old all)[i] }
     invariant handovers.size == done and every i in 0..done {
-      numbers.get(Stance { walker: watcher, watcher: floor[i] }) == handovers[i]
+      numbers.get(Stance { walker: watcher, watcher: stretch[i] }) == handovers[i]
     }
 
-    proof floors_agree(plan, watcher, floor, floor, square)
+    proof stretches_agree(plan, watcher, stretch, stretch, square)
     handovers.push(add_lookout(plan, edit all, edit numbers, Stance {
       walker: watcher,
       watcher: square,
     }))
   }
 
-  can_meet = floor.any(square => are_side_by_side(plan, Pair { juno: square, otis: watcher }))
-  all[number] = Lookout { watcher, floor, handovers, can_meet }
+  can_meet = stretch.any(square => are_side_by_side(plan, Pair { juno: square, otis: watcher }))
+  all[number] = Lookout { watcher, stretch, handovers, can_meet }
 }
 
 // Returns the number of the stance's lookout, which is added if it's new.
@@ -92,29 +92,29 @@ fn add_lookout(
   claim numbers.get(first) == result
 
   if numbers.get(first) is some(known) { return known }
-  (number, watcher, floor) = (all.size, first.watcher, floor_of(plan, first.pair(), :juno))
-  prove every walker in floor { not numbers.has(Stance { walker, watcher }) } by {
-    is_all_new(plan, all, numbers, first, floor, walker)
+  (number, watcher, stretch) = (all.size, first.watcher, stretch_of(plan, first.pair(), :juno))
+  prove every walker in stretch { not numbers.has(Stance { walker, watcher }) } by {
+    is_all_new(plan, all, numbers, first, stretch, walker)
   }
 
-  give_number(edit numbers, watcher, floor, number)
+  give_number(edit numbers, watcher, stretch, number)
   prove keeps(old numbers, numbers)
-  prove is_floor(plan, watcher, floor)
-  prove every lookout in all { is_floor(plan, lookout.watcher, lookout.floor) }
-  all.push(Lookout { watcher, floor })
+  prove is_stretch(plan, watcher, stretch)
+  prove every lookout in all { is_stretch(plan, lookout.watcher, lookout.stretch) }
+  all.push(Lookout { watcher, stretch })
   prove every i in 0..number { all[i] == (old all)[i] }
-  prove every lookout in all { is_floor(plan, lookout.watcher, lookout.floor) }
+  prove every lookout in all { is_stretch(plan, lookout.watcher, lookout.stretch) }
   number
 }
 
-fn give_number(edit numbers: Map<Stance, Size>, watcher: Square, floor: [Square], number: Size) {
-  claim every walker in floor { numbers.get(Stance { walker, watcher }) == number }
+fn give_number(edit numbers: Map<Stance, Size>, watcher: Square, stretch: [Square], number: Size) {
+  claim every walker in stretch { numbers.get(Stance { walker, watcher }) == number }
   claim every stance: Stance {
-    (stance.watcher == watcher and floor.has(stance.walker))
+    (stance.watcher == watcher and stretch.has(stance.walker))
       or numbers.get(stance) == (old numbers).get(stance)
   }
 
-  for walker in floor { numbers[Stance { walker, watcher }] = number }
+  for walker in stretch { numbers[Stance { walker, watcher }] = number }
 }
 
 proof fn is_all_new(
@@ -122,39 +122,41 @@ proof fn is_all_new(
   all: [Lookout],
   numbers: Map<Stance, Size>,
   first: Stance,
-  floor: [Square],
+  stretch: [Square],
   walker: Square,
 ) {
   require are_numbered(plan, all, numbers) and not numbers.has(first)
-  require is_floor(plan, first.watcher, floor) and floor.has(first.walker) and floor.has(walker)
+  require is_stretch(plan, first.watcher, stretch)
+    and stretch.has(first.walker)
+    and stretch.has(walker)
   claim not numbers.has(Stance { walker, watcher: first.watcher })
 
   if numbers.get(Stance { walker, watcher: first.watcher }) is some(other) {
-    floors_agree(plan, first.watcher, floor, all[other].floor, walker)
-    prove all[other].floor.has(first.walker)
+    stretches_agree(plan, first.watcher, stretch, all[other].stretch, walker)
+    prove all[other].stretch.has(first.walker)
   }
 }
 
-// A stance has a lookout's number exactly when it's on that lookout's floor.
+// A stance has a lookout's number exactly when it's on that lookout's stretch.
 spec fn are_numbered(plan: Plan, all: [Lookout], numbers: Map<Stance, Size>) -> Bool {
   (every stance, number in numbers {
     number < all.size
       and all[number].watcher == stance.watcher
-      and all[number].floor.has(stance.walker)
+      and all[number].stretch.has(stance.walker)
   })
     and every number, lookout in all {
-      is_floor(plan, lookout.watcher, lookout.floor) and every walker in lookout.floor {
+      is_stretch(plan, lookout.watcher, lookout.stretch) and every walker in lookout.stretch {
         numbers.get(Stance { walker, watcher: lookout.watcher }) == number
       }
     }
 }
 
 pub spec fn is_linked(plan: Plan, lookout: Lookout, numbers: Map<Stance, Size>) -> Bool {
-  lookout.handovers.size == lookout.floor.size
-    and (every i, square in lookout.floor {
+  lookout.handovers.size == lookout.stretch.size
+    and (every i, square in lookout.stretch {
       numbers.get(Stance { walker: lookout.watcher, watcher: square }) == lookout.handovers[i]
     })
-    and lookout.can_meet == any square in lookout.floor {
+    and lookout.can_meet == any square in lookout.stretch {
       are_together(plan, Pair { juno: square, otis: lookout.watcher })
     }
 }
@@ -171,17 +173,17 @@ pub proof fn lookout_of(lookouts: Lookouts, stance: Stance) {
   claim number < lookouts.all.size
 
   spec lookout = lookouts.all[number]
-  claim lookout.watcher == stance.watcher and lookout.floor.has(stance.walker)
-  claim is_floor(lookouts.plan, stance.watcher, lookout.floor)
+  claim lookout.watcher == stance.watcher and lookout.stretch.has(stance.walker)
+  claim is_stretch(lookouts.plan, stance.watcher, lookout.stretch)
     and is_safe(lookouts.plan, stance.pair())
-  claim every walker in lookout.floor {
+  claim every walker in lookout.stretch {
     lookouts.numbers.get(Stance { ..stance, walker }) == number
   }
 
   claim lookouts.numbers.get(stance.handed_over()) is some(next) and lookout.handovers.has(next)
   claim is_linked(lookouts.plan, lookout, lookouts.numbers)
 
-  floors_agree(lookouts.plan, stance.watcher, lookout.floor, lookout.floor, stance.walker)
+  stretches_agree(lookouts.plan, stance.watcher, lookout.stretch, lookout.stretch, stance.walker)
 }
 
 // No step leaves the lookouts, or changes the one that its leap is watched from.
@@ -195,20 +197,25 @@ pub proof fn step_keeps_lookout(lookouts: Lookouts, pair: Pair, who: Who, direct
 
   lookout_of(lookouts, Stance.of(pair, who))
   prove can_step(lookouts.plan, pair.square(who.friend()), pair.square(who), direction)
-  prove lookouts.all[lookouts.numbers[Stance.of(pair, who)]].floor.has(after.square(who))
+  prove lookouts.all[lookouts.numbers[Stance.of(pair, who)]].stretch.has(after.square(who))
   lookout_of(lookouts, Stance.of(after, who))
 }
 
-// Whichever square a floor is worked out from, it's the lookout's.
-pub proof fn lookout_has_floor(lookouts: Lookouts, plan: Plan, stance: Stance, floor: [Square]) {
+// Whichever square a stretch is worked out from, it's the lookout's.
+pub proof fn lookout_has_stretch(
+  lookouts: Lookouts,
+  plan: Plan,
+  stance: Stance,
+  stretch: [Square],
+) {
   require lookouts.numbers.has(stance) and identical(plan, lookouts.plan)
-  require is_floor(plan, stance.watcher, floor) and floor[0] == stance.walker
+  require is_stretch(plan, stance.watcher, stretch) and stretch[0] == stance.walker
   claim every square: Square {
-    floor.has(square) == lookouts.all[lookouts.numbers[stance]].floor.has(square)
+    stretch.has(square) == lookouts.all[lookouts.numbers[stance]].stretch.has(square)
   }
 
   spec lookout = lookouts.all[lookouts.numbers[stance]]
-  prove lookout.watcher == stance.watcher and lookout.floor.has(stance.walker)
-  prove is_floor(lookouts.plan, lookout.watcher, lookout.floor)
-  floors_agree(lookouts.plan, lookout.watcher, floor, lookout.floor, stance.walker)
+  prove lookout.watcher == stance.watcher and lookout.stretch.has(stance.walker)
+  prove is_stretch(lookouts.plan, lookout.watcher, lookout.stretch)
+  stretches_agree(lookouts.plan, lookout.watcher, stretch, lookout.stretch, stance.walker)
 }

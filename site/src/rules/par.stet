@@ -1,11 +1,11 @@
 // Proves that no game is won in fewer leaps than the countdown says, and that hints win in just
 // that many. The page runs none of this.
 import ./countdown { handover_costs_a_leap, leap_ends, less_is_no_worse }
-import ./floor { is_floor }
+import ./stretch { is_stretch }
 import ./game { Game, Scene, counts_leaps, fits, is_win, leads_to, scene_at }
 import ./grid { Direction, Square }
 import ./hint { Hint, hint_for, leaps_with }
-import ./lookouts { Stance, lookout_has_floor, lookout_of, step_keeps_lookout }
+import ./lookouts { Stance, lookout_has_stretch, lookout_of, step_keeps_lookout }
 import ./pair { Pair, Who, are_together, is_allowed, is_safe }
 import ./plan { Plan }
 import ./range { Range, dots_can_be_walked_to, is_walk, placed }
@@ -170,31 +170,33 @@ proof fn hint_makes_progress(school: School, before: Scene, after: Scene, hint: 
 }
 
 // The best walker never has to stay where they are.
-pub proof fn has_somewhere_to_go(game: Game, who: Who, floor: [Square]) {
+pub proof fn has_somewhere_to_go(game: Game, who: Who, stretch: [Square]) {
   require not is_win(game.school.plan, game.now) and who == best_walker(game.school, game.now)
-  require is_floor(game.school.plan, game.now.pair.square(who.friend()), floor)
-  require floor[0] == game.now.pair.square(who)
+  require is_stretch(game.school.plan, game.now.pair.square(who.friend()), stretch)
+  require stretch[0] == game.now.pair.square(who)
 
   spec stance = Stance.of(game.now.pair, who)
-  claim every square in floor { game.school.countdown.floor(stance).has(square) }
-  claim any square in floor[1..] {
+  claim every square in stretch { game.school.countdown.stretch(stance).has(square) }
+  claim any square in stretch[1..] {
     (any piece in game.now.missing { piece.square == square })
       or is_good_end(game.school, game.now, who, square)
   }
 
   spec countdown = game.school.countdown
   lookout_of(countdown.lookouts, stance)
-  lookout_has_floor(countdown.lookouts, game.school.plan, stance, floor)
-  prove floor == [stance.walker] + floor[1..]
-  prove every square in countdown.floor(stance) {
-    square == stance.walker or floor[1..].has(square)
+  lookout_has_stretch(countdown.lookouts, game.school.plan, stance, stretch)
+  prove stretch == [stance.walker] + stretch[1..]
+  prove every square in countdown.stretch(stance) {
+    square == stance.walker or stretch[1..].has(square)
   }
 
   meeting_is_mutual(game.school.plan, game.now.pair, who)
   prove not is_good_end(game.school, game.now, who, stance.walker)
-  if every piece in game.now.missing { not countdown.floor(stance).has(piece.square) } {
+  if every piece in game.now.missing { not countdown.stretch(stance).has(piece.square) } {
     leap_ends(countdown, stance, game.now.missing)
-    prove any square in countdown.floor(stance) { is_good_end(game.school, game.now, who, square) }
+    prove any square in countdown.stretch(stance) {
+      is_good_end(game.school, game.now, who, square)
+    }
   }
 }
 

@@ -6,8 +6,8 @@ import ./pair { Pair, Who, are_side_by_side, refusal }
 import ./plan { Plan }
 import ./school { Piece }
 
-// The fewest leaps to each position. This keeps trying every step from every position, until nothing
-// gets any cheaper.
+// The fewest leaps to each position. This keeps trying every step from every position, until
+// nothing gets any cheaper.
 pub fn positions_by_brute_force(plan: Plan, start: Pair) -> Map<Pair, Int> {
   var costs = Map<(Pair, Who?), Int>(), has_changed = true
   costs[(start, none)] = 0

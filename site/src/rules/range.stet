@@ -1,5 +1,5 @@
 // Everywhere that one pupil can walk while their friend stands still.
-import ./floor { can_step, is_closed, is_floor, is_joined }
+import ./stretch { can_step, is_closed, is_stretch, is_joined }
 import ./grid { Direction, Square }
 import ./pair { Pair, Who, is_allowed, is_safe, refusal }
 import ./plan { Plan }
@@ -48,15 +48,15 @@ pub fn Range.nowhere(who: Who) -> Range { Range { who, last_steps: Map() } }
 pub fn Range.has(self, square: Square) -> Bool { @last_steps.has(square) }
 
 // The pupil's own square and then the rest of their range, with the nearest first.
-pub fn floor_of(plan: Plan, start: Pair, who: Who) -> List<Square> {
+pub fn stretch_of(plan: Plan, start: Pair, who: Who) -> List<Square> {
   proved require is_safe(plan, start)
-  claim is_floor(plan, start.square(who.friend()), result) and result[0] == start.square(who)
+  claim is_stretch(plan, start.square(who.friend()), result) and result[0] == start.square(who)
   claim every square in result[1..] { Range(plan, start, who).has(square) }
 
   range = Range(plan, start, who)
-  floor = [start.square(who)] + range.last_steps.keys()
+  stretch = [start.square(who)] + range.last_steps.keys()
   spec watcher = start.square(who.friend())
-  prove every square: Square { floor.has(square) == is_reached(start, range, square) }
+  prove every square: Square { stretch.has(square) == is_reached(start, range, square) }
   prove every square: Square {
     every direction: Direction {
       can_step(plan, watcher, square, direction)
@@ -64,14 +64,14 @@ pub fn floor_of(plan: Plan, start: Pair, who: Who) -> List<Square> {
     }
   }
 
-  prove is_closed(plan, watcher, floor)
-  prove every i in 1..floor.size { is_joined(plan, watcher, floor, i) } by {
-    spec direction = range.last_steps[floor[i]]
-    prove floor[..i].has(floor[i].next(direction.opposite()))
-    prove can_step(plan, watcher, floor[i].next(direction.opposite()), direction)
+  prove is_closed(plan, watcher, stretch)
+  prove every i in 1..stretch.size { is_joined(plan, watcher, stretch, i) } by {
+    spec direction = range.last_steps[stretch[i]]
+    prove stretch[..i].has(stretch[i].next(direction.opposite()))
+    prove can_step(plan, watcher, stretch[i].next(direction.opposite()), direction)
   }
 
-  floor
+  stretch
 }
 
 // This is empty if the square is out of range.
