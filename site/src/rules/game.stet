@@ -150,6 +150,8 @@ pub fn Game.new(take school: School) -> Game {
 pub fn Game.play(edit self, who: Who, move: Move) -> Refusal? {
   spec before = old @now
   spec heading = move.heading(before.facing(who))
+
+  // Whether it's allowed: nothing is after a win, a turn always is, and a step goes by the rule.
   claim (result == :game_over) == is_win(@school.plan, before)
   claim if not is_win(@school.plan, before) {
     match heading {
@@ -158,22 +160,21 @@ pub fn Game.play(edit self, who: Who, move: Move) -> Refusal? {
     }
   }
 
-  // The reason for a refusal is passed on as it is.
+  // A refusal gives the true reason, and changes nothing.
   claim if not is_win(@school.plan, before) and heading is some(direction) {
     result == pair.refusal(@school.plan, before.pair, who, direction)
   }
 
   claim if result is not none { identical(self, old self) }
-  claim if result is none { @past == old @past + [before] }
+
+  // Where the pupil ends up. Equipment goes only to someone who steps onto it.
+  claim if heading is none { @now.pair == before.pair and @now.missing == before.missing }
   claim if result is none and heading is some(direction) {
     @now.pair == before.pair.stepped(who, direction)
       and @now.missing == before.missing.filter(piece => not @now.pair.has(piece.square))
   }
 
-  claim if heading is none { @now.pair == before.pair and @now.missing == before.missing }
-  claim identical(@school, old @school)
-
-  // Backing up leaves a pupil facing as they were.
+  // Which way they face. Backing up leaves them facing as they were.
   claim if result is none {
     @now.facing(who) == match move {
       :turn_left => before.facing(who).to_left()
@@ -183,15 +184,18 @@ pub fn Game.play(edit self, who: Who, move: Move) -> Refusal? {
     }
   }
 
-  // The count goes up by one whenever a pupil changes squares, and at no other time.
-  claim @now.steps == before.steps + if @now.pair == before.pair { 0 } else { 1 }
-  claim if result is none { @now.last_mover == who and @now.last_move == move }
-  claim counts_leaps(before, @now)
-
-  // Nobody is moved by their friend's keys, and equipment goes only to someone who stands on it.
+  // No move shifts or turns the friend, or changes the school.
   claim @now.pair.square(who.friend()) == before.pair.square(who.friend())
   claim @now.facing(who.friend()) == before.facing(who.friend())
-  claim every piece in before.missing { @now.missing.has(piece) or @now.pair.has(piece.square) }
+  claim identical(@school, old @school)
+
+  // The counts rise only when a pupil changes squares.
+  claim @now.steps == before.steps + if @now.pair == before.pair { 0 } else { 1 }
+  claim counts_leaps(before, @now)
+
+  // The move is recorded, for Undo and Take back.
+  claim if result is none { @past == old @past + [before] }
+  claim if result is none { @now.last_mover == who and @now.last_move == move }
 
   if @is_won() { return :game_over }
   var next = copy @now
